@@ -1,0 +1,29 @@
+// A bill as a drafter sees it: characters in reading order, each with its own formatting.
+
+pub table Format        | label: Str {
+  plain                 | "plain"
+  struck                | "struck"
+  underlined            | "underlined"
+  struck_and_underlined | "struck and underlined"
+  uncertain             | "uncertain"
+}
+
+// A reference is the spot in the text that a footnote belongs to.
+pub type Glyph = letter(Char) | reference
+
+pub data Character { glyph: Glyph, format: Format = :plain }
+
+pub fn count_references(text: [Character]) -> Size {
+  text.count(character => character.glyph is :reference)
+}
+
+// The body's first reference belongs to the first footnote, and so on.
+pub type Bill { pub readonly body: List<Character>, pub readonly footnotes: List<List<Character>> }
+  // No footnote outlives its reference, and no reference lacks its footnote.
+  claim count_references(@body) == @footnotes.size
+
+pub fn Bill.new(take body: List<Character>, take footnotes: List<List<Character>>) -> Bill {
+  require count_references(body) == footnotes.size
+
+  Bill { body, footnotes }
+}

@@ -1,0 +1,69 @@
+// Prints a bill as text with marks. The bill's own brackets and backslashes are escaped, so any
+// bare bracket in the output is part of a mark.
+import ./bill { Bill, Character, Format }
+
+table opening(format: Format) -> Str {
+  :plain                 => ""
+  :struck                => "[-"
+  :underlined            => `{+`
+  :struck_and_underlined => `{+[-`
+  :uncertain             => "[?"
+}
+
+table closing(format: Format) -> Str {
+  :plain                 => ""
+  :struck                => "-]"
+  :underlined            => "+}"
+  :struck_and_underlined => "-]+}"
+  :uncertain             => "?]"
+}
+
+// Returns the body, and below it the numbered footnotes.
+pub fn marked_text(bill: Bill) -> Text {
+  var out = ""
+  add_passages(edit out, bill.body)
+  end_line(edit out)
+  if not bill.footnotes.is_empty() { out.add("\n[Footnotes]\n") }
+  for index, footnote in bill.footnotes {
+    out.add("[^{index + 1}] ")
+    add_passages(edit out, footnote)
+    end_line(edit out)
+  }
+
+  out
+}
+
+fn add_passages(edit out: Text, text: [Character]) {
+  var format = Format.plain, references = 0
+  for character in text {
+    if character.format != format {
+      out.add(closing(format))
+      format = character.format
+      out.add(opening(format))
+    }
+
+    match character.glyph {
+      :letter(letter) => add_letter(edit out, letter)
+      :reference => {
+        references += 1
+        out.add("[^{references}]")
+      }
+    }
+  }
+
+  out.add(closing(format))
+}
+
+fn add_letter(edit out: Text, letter: Char) {
+  if letter is '[' | ']' | '{' | '}' | '\\' {
+    out.add("\\{letter}")
+  } else if letter.is_unsafe_to_print() and letter is not '\n' | '\t' {
+    out.add("\\u\{{Int(letter).hex(4)}}")
+  } else {
+    out.push_char(letter)
+  }
+}
+
+fn end_line(edit out: Text) {
+  if not out.is_empty() and not out.ends_with("\n") { out.add("\n") }
+}
