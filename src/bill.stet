@@ -8,6 +8,17 @@ pub table Format        | label: Str {
   uncertain             | "uncertain"
 }
 
+pub type Line = strikeout | underline
+
+// Adds a line and keeps any other. An uncertain format has no answer, since nobody knows what it
+// had.
+pub table with_line(format: Format, line: Line) -> Format? {
+  :uncertain            | _          => none
+  :plain or :struck     | :strikeout => :struck
+  :plain or :underlined | :underline => :underlined
+  _                     | _          => :struck_and_underlined
+}
+
 // A reference is the spot in the text that a footnote belongs to.
 pub type Glyph = letter(Char) | reference
 

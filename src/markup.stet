@@ -1,0 +1,119 @@
+// Reads the text that bills are typed in: `[-struck-]`, `{+underlined+}`, `[?uncertain?]` and
+// `[^a footnote^]`, with a backslash before a character that's meant literally.
+import scan { Scanner }
+import ./bill { Bill, Character, Format, with_line }
+
+table Mark  | opening: Str | closing: Str {
+  strikeout | "[-"         | "-]"
+  underline | `{+`         | "+}"
+  uncertain | "[?"         | "?]"
+  footnote  | "[^"         | "^]"
+}
+
+// `numbered` is a footnote's reference as it's printed, such as `[^2]`.
+type Token = letter(Char) | open(Mark) | close(Mark) | numbered(Int)
+
+// A mark that isn't closed yet, and the format of the text around it.
+data OpenMark { mark: Mark, offset: Size, outer: Format }
+
+pub fn parse_bill(source: Str) -> Bill {
+  var input = scan.new(source)
+  var body = List<Character>(), footnotes = List<List<Character>>()
+  var open_marks = List<OpenMark>(), format = Format.plain
+  var footnote: List<Character>? = none
+  loop {
+    offset = input.offset()
+    token = next_token(edit input) else break
+    match token {
+      :letter(letter) => {
+        character = Character { glyph: :letter(letter), format }
+        if edit footnote is some(text) { text.push(character) } else { body.push(character) }
+      }
+      :open(mark) => {
+        if mark is :footnote {
+          if footnote is not none {
+            fail input.error_at(offset, "a footnote can't have a footnote")
+          }
+
+          body.push(Character { glyph: :reference, format })
+          footnote = some([])
+        }
+
+        open_marks.push(OpenMark { mark, offset, outer: format })
+        format = format_inside(mark, format)
+          else fail input.error_at(offset, "an uncertain passage can't be struck or underlined")
+      }
+      :close(mark) => {
+        open = open_marks.pop() else fail input.error_at(offset, "{mark.closing} closes nothing")
+        if open.mark != mark {
+          fail input.error_at(offset, "expected {open.mark.closing} before {mark.closing}")
+        }
+
+        format = open.outer
+        if mark is :footnote and footnote.take() is some(text) { footnotes.push(text) }
+      }
+      :numbered(_) => fail input.error_at(offset, "write a footnote in place, as [^its text^]")
+    }
+  }
+
+  if open_marks.last() is some(open) {
+    fail input.error_at(open.offset, "{open.mark.opening} is never closed")
+  }
+
+  Bill(body, footnotes)
+}
+
+// A footnote's text starts plain. Only its reference has the format of the text around it.
+fn format_inside(mark: Mark, outer: Format) -> Format? {
+  match mark {
+    :strikeout => with_line(outer, :strikeout)
+    :underline => with_line(outer, :underline)
+    :uncertain => if outer is :plain { :uncertain } else { none }
+    :footnote => :plain
+  }
+}
+
+fn next_token(edit input: Scanner) -> Token? {
+  if eat_reference(edit input) is some(number) { return :numbered(number) }
+  for mark in Mark.all {
+    if input.eat(mark.opening) { return :open(mark) }
+    if input.eat(mark.closing) { return :close(mark) }
+  }
+
+  if input.eat("\r\n") { return :letter('\n') }
+  letter = try input.next()
+  :letter(if letter == '\\' { read_escape(edit input) } else { letter })
+}
+
+const digits = ascii_set("0123456789")
+const hex_digits = ascii_set("0123456789abcdefABCDEF")
+
+fn eat_reference(edit input: Scanner) -> Int? {
+  var ahead = input
+  if not ahead.eat("[^") { return none }
+  number = try ahead.eat_while(digits).to_int()
+  if not ahead.eat("]") { return none }
+  input = ahead
+  number
+}
+
+// Reads what follows a backslash.
+fn read_escape(edit input: Scanner) -> Char {
+  offset = input.offset()
+  escaped = match input.next() {
+    some('n') => some('\n')
+    some('t') => some('\t')
+    some('u') => read_code_point(edit input)
+    some(letter) if letter is '[' | ']' | '{' | '}' | '\\' => some(letter)
+    else => none
+  }
+
+  escaped else fail input.error_at(offset, `expected one of [ ] { } \ n t u{HEX} after a backslash`)
+}
+
+fn read_code_point(edit input: Scanner) -> Char? {
+  if not input.eat(`{`) { return none }
+  number = try input.eat_while(hex_digits).parse_digits(16)
+  if not input.eat("}") { return none }
+  Char.of(try u32.of(number))
+}

@@ -1,0 +1,49 @@
+import ./printing { marked_text }
+
+fn reprinted(source: Str) -> Text {
+  marked_text(parse_bill(source) catch e { return "{e.line}:{e.column} {e.message}" })
+}
+
+test "marks nest in either order" {
+  expect reprinted(`a[-b{+c+}-]{+d[-e-]+}[?f?]`) == `a[-b-]{+[-c-]+}{+d+}{+[-e-]+}[?f?]` + "\n"
+}
+
+test "a footnote's reference has the format around it, and its text has its own" {
+  expect reprinted("[-a[^see [-b-] c^]d-][^12^]")
+    == "[-a[^1]d-][^2]\n\n[Footnotes]\n[^1] see [-b-] c\n[^2] 12\n"
+}
+
+test "lone brackets and escapes are ordinary characters" {
+  expect reprinted(`[sic] \[-a-\] \u{a7}\n`) == `\[sic\] \[-a-\] §` + "\n"
+}
+
+expect reprinted("a\r\nb") == "a\nb\n"
+
+test "a mistake is reported with its place" {
+  expect reprinted("a\nb [-c") == "2:3 [- is never closed"
+  expect reprinted("a-]") == "1:2 -] closes nothing"
+  expect reprinted(`[-{+a-]+}`) == "1:6 expected +} before -]"
+  expect reprinted("[^a[^b^]^]") == "1:4 a footnote can't have a footnote"
+  expect reprinted("a[^1]") == "1:2 write a footnote in place, as [^its text^]"
+  expect reprinted("[-[?a?]-]") == "1:3 an uncertain passage can't be struck or underlined"
+  expect reprinted(each(`\`, `\x`, `\u{d800}`, `\u{110000}`, `\u{41`))
+    .starts_with("1:2 expected one")
+}
+
+type Awkward = any_letter(Char) | mark_letter(u8)
+
+// Tried with the characters that marks are made of, so that text often looks like a mark.
+test "printed text reads back as the same characters" (text: List<(Awkward, Format)>) {
+  lookalikes = `[]{}-+?^\1nu`.char_list() + ['\r', '\n']
+  var body = text.map(((choice, format)) => {
+    letter = match choice {
+      :any_letter(other) => other
+      :mark_letter(index) => lookalikes[Int(index) % lookalikes.size]
+    }
+
+    Character { glyph: :letter(letter), format }
+  })
+
+  body.push(Character { glyph: :letter('\n') })
+  expect parse_bill(marked_text(Bill(body, []))).body == body
+}
