@@ -1,0 +1,71 @@
+// The formatting table, which attaches formats to file positions and knows nothing of pieces.
+//
+// Plain text has records too, and each record has its own checksum. So a record that's damaged or
+// lost leaves a gap, which reads as uncertain and can't be taken for plain text.
+import crc
+import ./bill { Format }
+import ./span { Span }
+
+pub const record_size = 13
+const checked_size = 9
+
+pub data Run { span: Span, format: Format }
+
+// Bit 0 is the strikeout and bit 1 the underline. Uncertain text has no record.
+table flags_of(format: Format) -> u8? {
+  :plain                 => 0
+  :struck                => 1
+  :underlined            => 2
+  :struck_and_underlined => 3
+  :uncertain             => none
+}
+
+// It covers the record's position too, so a stray copy of an earlier save's record doesn't pass.
+fn checksum(position: Size, fields: [u8]) -> u32 {
+  crc.crc32(crc.crc32(0, u64(position).le_bytes()), fields)
+}
+
+pub fn append_records(edit file: List<u8>, runs: [Run]) {
+  for run in runs {
+    flags = flags_of(run.format) else continue
+    position = file.size
+    file.put_le32(run.span.start)
+    file.put_le32(run.span.end)
+    file.push(flags)
+    file.put_le32(checksum(position, file[position..]))
+  }
+}
+
+// Returns none if the record is damaged or cut off.
+pub fn read_record(file: [u8], position: Size) -> Run? {
+  record = try file.slice(position, position + record_size)
+  if record.le32(checked_size) != checksum(position, record[..checked_size]) { return none }
+  span = try Span.of(try record.le32(0), try record.le32(4))
+  Run { span, format: try Format.all.first_where(format => flags_of(format) == record[8]) }
+}
+
+// The runs that can be believed, in the order of their positions.
+pub type FormatTable { runs: List<Run> }
+
+// Records that overlap contradict each other, so neither is believed.
+pub fn FormatTable.new(intact: [Run]) -> FormatTable {
+  sorted = intact.sorted_by(run => run.span.start)
+  var runs = List<Run>(), reached = u32(0)
+  for index, run in sorted {
+    meets_next = sorted.get(index + 1) is some(next) and next.span.start < run.span.end
+    if reached <= run.span.start and not meets_next { runs.push(run) }
+    reached = max(reached, run.span.end)
+  }
+
+  FormatTable { runs }
+}
+
+// Returns the format of the character that's stored in these bytes.
+pub fn FormatTable.format_at(self, character: Span) -> Format {
+  index = @runs.partition_point(run => run.span.end <= character.start)
+  if @runs.get(index) is some(run) and run.span.contains(character) {
+    run.format
+  } else {
+    :uncertain
+  }
+}
