@@ -1,0 +1,21 @@
+fn piece(start: u32, end: u32, encoding: Encoding = :one_byte) -> Piece {
+  Piece { span: Span { start, end }, encoding }
+}
+
+test "pieces join only where both the position and the encoding carry on" {
+  expect joined([piece(4, 5), piece(5, 6), piece(6, 8, :two_bytes), piece(2, 3), piece(1, 2)])
+    == [piece(4, 6), piece(6, 8, :two_bytes), piece(2, 3), piece(1, 2)]
+}
+
+test "a record finds its text, unless that has changed" {
+  var file = copy "abcd".bytes
+  append_records(edit file, [piece(1, 3, :two_bytes)])
+  record = read_record(file[4..]) else panic("the record was just written")
+  expect record.piece == piece(1, 3, :two_bytes)
+  expect record.text_in("xbcx") == "bc".bytes
+  expect record.text_in("abCd") is none
+  expect record.text_in("ab") is none
+}
+
+expect any_overlap([piece(5, 9), piece(0, 2), piece(8, 10)])
+expect not any_overlap([piece(5, 9), piece(0, 5), piece(9, 10)])
