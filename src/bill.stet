@@ -1,4 +1,5 @@
 // A bill as a drafter sees it: characters in reading order, each with its own formatting.
+import ./piece_table { Piece }
 
 pub table Format        | label: Str {
   plain                 | "plain"
@@ -22,7 +23,8 @@ pub table with_line(format: Format, line: Line) -> Format? {
 // A reference is the spot in the text that a footnote belongs to.
 pub type Glyph = letter(Char) | reference
 
-pub data Character { glyph: Glyph, format: Format = :plain }
+// `stored` is where the bill's file has this character. It's none for one that has just been typed.
+pub data Character { glyph: Glyph, format: Format = :plain, stored: Piece? = none }
 
 pub fn count_references(text: [Character]) -> Size {
   text.count(character => character.glyph is :reference)
@@ -37,4 +39,13 @@ pub fn Bill.new(take body: List<Character>, take footnotes: List<List<Character>
   require count_references(body) == footnotes.size
 
   Bill { body, footnotes }
+}
+
+// Returns the same bill as if it had just been typed, with no trace of where it was stored.
+pub fn Bill.retyped(self) -> Bill {
+  Bill { body: retyped_text(@body), footnotes: @footnotes.map(footnote => retyped_text(footnote)) }
+}
+
+fn retyped_text(text: [Character]) -> List<Character> {
+  text.map(character => Character { ..character, stored: none })
 }

@@ -20,6 +20,28 @@ table flags_of(format: Format) -> u8? {
   :uncertain             => none
 }
 
+// Takes each character's own run, and returns the table's: in file order, with neighbors joined.
+pub fn runs_to_save(take characters: List<Run>) -> List<Run> {
+  characters.retain(run => run.format is not :uncertain)
+  characters.sort_by(run => run.span.start)
+  joined(characters)
+}
+
+fn joined(parts: [Run]) -> List<Run> {
+  var runs = List<Run>()
+  for part in parts {
+    if runs.last() is some(last)
+        and last.span.end == part.span.start
+        and last.format == part.format {
+      runs[runs.size - 1] = Run { ..part, span: Span { ..part.span, start: last.span.start } }
+    } else {
+      runs.push(part)
+    }
+  }
+
+  runs
+}
+
 // It covers the record's position too, so a stray copy of an earlier save's record doesn't pass.
 fn checksum(position: Size, fields: [u8]) -> u32 {
   crc.crc32(crc.crc32(0, u64(position).le_bytes()), fields)

@@ -1,0 +1,105 @@
+// Saves a bill as a file: the text that isn't there yet, and then all three tables.
+import crc
+import ./bill { Bill, Character }
+import ./encoding { Encoding }
+import ./footnote_table { Footnote }
+import ./format_table { Run }
+import ./header { Header }
+import ./piece_table { Piece }
+import ./span { Span }
+
+// File positions have 32 bits.
+pub data TooLarge {}
+
+TooLarge is Shown {
+  fn text(self) -> LogLine { "the format can't hold more than 4 GiB" }
+}
+
+// Returns a file that has this bill and no history.
+pub fn clean_file(bill: Bill) -> List<u8> {
+  append_save(List.filled(header.size, u8(0)), bill.retyped())
+}
+
+fn append_save(take file: List<u8>, bill: Bill) -> List<u8> {
+  var runs = List<Run>(), footnotes = List<Footnote>()
+  body = store(edit file, edit runs, bill.body)
+  var pieces = piece_table.joined(body)
+  for index, character in bill.body {
+    if character.glyph is not :reference { continue }
+    footnote_pieces =
+      piece_table.joined(store(edit file, edit runs, bill.footnotes[footnotes.size]))
+    footnotes.push(Footnote {
+      reference: body[index].span.start,
+      piece_count: to_u32(footnote_pieces.size),
+    })
+
+    pieces.extend(footnote_pieces)
+  }
+
+  append_tables(edit file, pieces, footnotes, format_table.runs_to_save(runs))
+  file
+}
+
+// Appends the characters that aren't in the file yet, and returns where each character is. It also
+// adds a run for each.
+fn store(edit file: List<u8>, edit runs: List<Run>, text: [Character]) -> List<Piece> {
+  var places = List<Piece>(), line_encoding: Encoding? = none
+  for index, character in text {
+    place = character.stored else {
+      chosen = line_encoding else encoding_of_new_line(text[index..])
+      line_encoding = chosen
+      append_character(edit file, character, chosen)
+    }
+
+    if character.stored is not none or is_line_end(character) { line_encoding = none }
+    places.push(place)
+    runs.push(Run { span: place.span, format: character.format })
+  }
+
+  places
+}
+
+// New text is stored a line at a time, in one byte per character if the whole line allows it.
+fn encoding_of_new_line(text: [Character]) -> Encoding {
+  for character in text {
+    if character.stored is not none or is_line_end(character) { break }
+    if not encoding.fits_one_byte(stored_letter(character)) { return :two_bytes }
+  }
+
+  :one_byte
+}
+
+fn is_line_end(character: Character) -> Bool { character.glyph is :letter('\n') }
+
+fn stored_letter(character: Character) -> Char {
+  match character.glyph {
+    :letter(letter) => letter
+    :reference => footnote_table.reference_letter
+  }
+}
+
+fn append_character(edit file: List<u8>, character: Character, chosen: Encoding) -> Piece {
+  start = to_u32(file.size)
+  encoding.append_letter(edit file, stored_letter(character), chosen)
+  Piece { span: Span { start, end: to_u32(file.size) }, encoding: chosen }
+}
+
+// The formatting table goes last, so that a file that's cut short loses formatting before words.
+pub fn append_tables(edit file: List<u8>, pieces: [Piece], footnotes: [Footnote], runs: [Run]) {
+  tables_at = to_u32(file.size)
+  piece_table.append_records(edit file, pieces)
+  footnote_table.append_records(edit file, footnotes)
+  checksum = crc.crc32(0, file[tables_at..])
+  format_table.append_records(edit file, runs)
+  file[..header.size].copy_from(
+    Header {
+      tables_at,
+      piece_count: to_u32(pieces.size),
+      footnote_count: to_u32(footnotes.size),
+      run_count: to_u32(runs.size),
+      checksum,
+    }.bytes()
+  )
+}
+
+fn to_u32(number: Size) -> u32 { u32.of(number) else fail TooLarge {} }
