@@ -14,3 +14,7 @@ pub fn append_records(edit file: List<u8>, footnotes: [Footnote]) {
     file.put_le32(footnote.piece_count)
   }
 }
+
+pub fn read_record(record: [u8]) -> Footnote? {
+  Footnote { reference: try record.le32(0), piece_count: try record.le32(4) }
+}

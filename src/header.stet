@@ -23,3 +23,18 @@ pub fn Header.bytes(self) -> List<u8> {
   out.put_le32(crc.crc32(0, out))
   out
 }
+
+pub fn has_signature(file: [u8]) -> Bool { file.starts_with(signature) }
+
+// Returns none if the header is damaged or cut off.
+pub fn read(file: [u8]) -> Header? {
+  header = Header {
+    tables_at: try file.le32(8),
+    piece_count: try file.le32(12),
+    footnote_count: try file.le32(16),
+    run_count: try file.le32(20),
+    checksum: try file.le32(24),
+  }
+
+  if file.starts_with(header.bytes()) { header } else { none }
+}
