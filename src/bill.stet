@@ -49,3 +49,9 @@ pub fn Bill.retyped(self) -> Bill {
 fn retyped_text(text: [Character]) -> List<Character> {
   text.map(character => Character { ..character, stored: none })
 }
+
+pub fn Bill.count_uncertain(self) -> Int {
+  @body.count(is_uncertain) + @footnotes.sum(footnote => footnote.count(is_uncertain))
+}
+
+fn is_uncertain(character: Character) -> Bool { character.format is :uncertain }

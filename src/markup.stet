@@ -16,6 +16,18 @@ type Token = letter(Char) | open(Mark) | close(Mark) | numbered(Int)
 // A mark that isn't closed yet, and the format of the text around it.
 data OpenMark { mark: Mark, offset: Size, outer: Format }
 
+pub data NotUtf8 {}
+
+NotUtf8 is Shown {
+  fn text(self) -> LogLine { "the text isn't UTF-8" }
+}
+
+// Reads the contents of a text file, which may begin with a byte-order mark.
+pub fn parse_source(contents: [u8]) -> Bill {
+  source = contents.utf8() else fail NotUtf8 {}
+  parse_bill(source.trim_prefix("\u{feff}"))
+}
+
 pub fn parse_bill(source: Str) -> Bill {
   var input = scan.new(source)
   var body = List<Character>(), footnotes = List<List<Character>>()
