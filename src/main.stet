@@ -6,6 +6,7 @@ import ./bill { Bill }
 import ./markup
 import ./printing
 import ./reader
+import ./wording { wording }
 import ./writer
 
 // Recovers bills from fast-saved files. Text is marked as [-struck-], {+underlined+} or
@@ -13,6 +14,8 @@ import ./writer
 type Command =
   | create(file: cli.File, source: cli.File?)  // make a file from marked text (or standard input)
   | show(file: cli.File)                       // print the bill with its marks
+  | before(file: cli.File)                     // print the wording before amendment
+  | after(file: cli.File)                      // print the wording after amendment
 
 Command is cli.Cli
 
@@ -32,6 +35,8 @@ fn run(command: Command) -> Outcome {
   match command {
     :create(file, source) => create(file.path(), source?.path())
     :show(file) => print_bill(load(file.path()))
+    :before(file) => print_bill(wording(load(file.path()), :before))
+    :after(file) => print_bill(wording(load(file.path()), :after))
   }
 }
 

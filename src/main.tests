@@ -66,3 +66,15 @@ test "a damaged formatting table is reported, and the bill is still shown" with 
 test "a file is created whole or not at all" with scenarios {
   with_bill(() => check_all_or_nothing("create new draft", reads: ["show new"]))
 }
+
+test "the wording before and after amendment" with scenarios {
+  with_bill(() => {
+    expect run_command("before bill") == CommandResult {
+      stdout: "§ 1. The fee is ten dollars.[^1]\n\n[Footnotes]\n[^1] Set in 1974.\n",
+    }
+
+    expect run_command("after bill") == CommandResult {
+      stdout: "§ 1. The fee is twenty dollars.[^1]\n\n[Footnotes]\n[^1] Set in 1996.\n",
+    }
+  })
+}
