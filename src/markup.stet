@@ -75,6 +75,24 @@ pub fn parse_bill(source: Str) -> Bill {
   Bill(body, footnotes)
 }
 
+// A phrase names a passage by its words alone, and names a reference by its footnote's number.
+pub type Symbol = letter(Char) | reference(Int)
+
+pub fn parse_phrase(source: Str) -> List<Symbol> {
+  var input = scan.new(source), symbols = List<Symbol>()
+  loop {
+    offset = input.offset()
+    match next_token(edit input) else break {
+      :letter(letter) => symbols.push(:letter(letter))
+      :numbered(number) => symbols.push(:reference(number))
+      :open(_) | :close(_) => fail input.error_at(offset, "leave the marks out of a phrase")
+    }
+  }
+
+  if symbols.is_empty() { fail input.error("a phrase can't be empty") }
+  symbols
+}
+
 // A footnote's text starts plain. Only its reference has the format of the text around it.
 fn format_inside(mark: Mark, outer: Format) -> Format? {
   match mark {

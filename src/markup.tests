@@ -47,3 +47,7 @@ test "printed text reads back as the same characters" (text: List<(Awkward, Form
   body.push(Character { glyph: :letter('\n') })
   expect parse_bill(marked_text(Bill(body, []))).body == body
 }
+
+expect parse_phrase(`a[^12]\[`) == [:letter('a'), :reference(12), :letter('[')]
+expect parse_phrase("a [-b-]") fails scan.ParseError { column: 3, .. }
+expect parse_phrase("") fails scan.ParseError { message: "a phrase can't be empty", .. }
