@@ -41,6 +41,28 @@ pub fn Bill.new(take body: List<Character>, take footnotes: List<List<Character>
   Bill { body, footnotes }
 }
 
+// Replaces part of the body. Footnotes come and go with their references.
+pub fn Bill.splice(edit self, start: Size, end: Size, inserted: Bill) {
+  require start <= end <= @body.size
+
+  footnotes_start = count_references(@body[..start])
+  footnotes_end = footnotes_start + count_references(@body[start..end])
+  @body = @body[..start] + inserted.body + @body[end..]
+  @footnotes = @footnotes[..footnotes_start] + inserted.footnotes + @footnotes[footnotes_end..]
+}
+
+pub fn Bill.set_format(edit self, index: Size, format: Format) {
+  require index < @body.size
+
+  @body[index].format = format
+}
+
+pub fn Bill.set_footnote(edit self, index: Size, take text: List<Character>) {
+  require index < @footnotes.size and count_references(text) == 0
+
+  @footnotes[index] = text
+}
+
 // Returns the same bill as if it had just been typed, with no trace of where it was stored.
 pub fn Bill.retyped(self) -> Bill {
   Bill { body: retyped_text(@body), footnotes: @footnotes.map(footnote => retyped_text(footnote)) }
