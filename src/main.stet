@@ -3,9 +3,11 @@ import cli
 import io
 import system
 import ./bill { Bill }
+import ./edits { Edit, Spot }
 import ./markup
 import ./printing
 import ./reader
+import ./search { Ordinal, Target }
 import ./wording { wording }
 import ./writer
 
@@ -13,11 +15,38 @@ import ./writer
 // [?uncertain?], and a footnote is typed as [^its text^].
 type Command =
   | create(file: cli.File, source: cli.File?)  // make a file from marked text (or standard input)
-  | show(file: cli.File)                       // print the bill with its marks
-  | before(file: cli.File)                     // print the wording before amendment
-  | after(file: cli.File)                      // print the wording after amendment
+  | show(file: cli.File)  // print the bill with its marks
+  | before(file: cli.File)  // print the wording before amendment
+  | after(file: cli.File)  // print the wording after amendment
+  | insert(file: cli.File, text: Text, Insertion)  // add marked text, at the end unless told where
+  | delete(file: cli.File, phrase: Text, Scope)  // take words out of the draft altogether
+  | strike(file: cli.File, phrase: Text, Scope)  // strike words, which stay in the bill
+  | underline(file: cli.File, phrase: Text, Scope)  // underline words
+  | plain(file: cli.File, phrase: Text, Scope)  // make words plain, even if they were uncertain
+
+data Scope {
+  nth: Ordinal?,       // use the phrase's Nth occurrence
+  footnote: Ordinal?,  // edit footnote N instead of the body
+}
+
+data Insertion {
+  before: Text?,       // insert before this phrase
+  after: Text?,        // insert after this phrase
+  nth: Ordinal?,       // use the phrase's Nth occurrence
+  footnote: Ordinal?,  // edit footnote N instead of the body
+}
+  where before is none or after is none, "give --before or --after, but not both",
+    nth is none or before is not none or after is not none, "--nth needs --before or --after"
 
 Command is cli.Cli
+Scope is cli.Cli { nth as "--nth N", footnote as "--footnote N" }
+
+Insertion is cli.Cli {
+  before as "--before PHRASE",
+  after as "--after PHRASE",
+  nth as "--nth N",
+  footnote as "--footnote N"
+}
 
 table Outcome | exit_code: u8 {
   done        | 0
@@ -37,7 +66,41 @@ fn run(command: Command) -> Outcome {
     :show(file) => print_bill(load(file.path()))
     :before(file) => print_bill(wording(load(file.path()), :before))
     :after(file) => print_bill(wording(load(file.path()), :after))
+    :insert(file, text, options) => {
+      inserted = markup.parse_bill(argument_text(text))
+      save_edit(file.path(), :insert(inserted, spot(options)), options.footnote)
+    }
+    :delete(file, phrase, scope) =>
+      save_edit(file.path(), :delete(target(phrase, scope.nth)), scope.footnote)
+    :strike(file, phrase, scope) =>
+      save_edit(file.path(), :add_line(:strikeout, target(phrase, scope.nth)), scope.footnote)
+    :underline(file, phrase, scope) =>
+      save_edit(file.path(), :add_line(:underline, target(phrase, scope.nth)), scope.footnote)
+    :plain(file, phrase, scope) =>
+      save_edit(file.path(), :make_plain(target(phrase, scope.nth)), scope.footnote)
   }
+}
+
+// Bytes that aren't UTF-8 arrive as stand-in characters, which mustn't end up in a bill.
+fn argument_text(argument: Str) -> Text { markup.as_text(system.raw_name_bytes(argument)) }
+
+fn target(phrase: Str, nth: Ordinal?) -> Target {
+  Target { phrase: markup.parse_phrase(argument_text(phrase)), nth }
+}
+
+fn spot(options: Insertion) -> Spot {
+  if options.before is some(phrase) { return :before(target(phrase, options.nth)) }
+  if options.after is some(phrase) { return :after(target(phrase, options.nth)) }
+  :end
+}
+
+fn save_edit(file: Path, change: Edit, footnote: Ordinal?) -> Outcome {
+  io.update(file, contents => {
+    saved = contents else fail io.error(file, :missing)
+    writer.fast_save(saved, edits.edited(reader.read_bill(saved), change, footnote))
+  })
+
+  :done
 }
 
 fn create(file: Path, source: Path?) -> Outcome {

@@ -78,3 +78,54 @@ test "the wording before and after amendment" with scenarios {
     }
   })
 }
+
+fn edit_bill(arguments: Str) { expect run_command(arguments) == CommandResult {} }
+
+test "each edit is appended, and the text that was there stays put" with scenarios {
+  with_bill(() => {
+    original = bytes_of("bill")
+    edit_bill("insert bill 'annual ' --before fee")
+    edit_bill("insert bill ' “Act”' --after '1.'")
+    edit_bill("underline bill annual")
+    edit_bill("strike bill '“Act” The'")
+    edit_bill("plain bill e --nth 3")
+    edit_bill("plain bill ten")
+    edit_bill("delete bill twenty")
+    edit_bill("delete bill 1974 --footnote 1")
+    edit_bill(`insert bill '{+§ 2.+}'`)
+    expect run_command("show bill").stdout.lines() == [
+      `§ 1. [-“Act” The-] {+annual+} fee is ten dollars.[^1]`,
+      `{+§ 2.+}`,
+      "",
+      "[Footnotes]",
+      `[^1] Set in {+1996+}.`,
+    ]
+
+    expect bytes_of("bill")[32..].starts_with(original[32..])
+  })
+}
+
+test "an edit that's refused changes nothing" with scenarios {
+  with_bill(() => {
+    original = bytes_of("bill")
+    expect run_command("delete bill zebra") == refusal("the phrase wasn't found")
+    expect run_command("delete bill en")
+      == refusal("the phrase occurs 2 times, so pick one with --nth")
+    expect run_command("strike bill a --footnote 2") == refusal("there's no footnote 2")
+    expect run_command("insert missing a") == refusal(`"missing": no such file or folder`)
+    expect run_command("insert draft a") == refusal("it isn't a bill file")
+    expect run_command("insert bill a --before fee --after fee").exit_code == 2
+    expect run_command("insert bill a --nth 1").exit_code == 2
+    expect run_command("delete bill e --nth 0").exit_code == 2
+    expect bytes_of("bill") == original and read_file_bytes("missing") is none
+  })
+}
+
+test "an edit is saved whole or not at all" with scenarios {
+  with_bill(() => check_all_or_nothing("delete bill fee", reads: ["show bill"]))
+}
+
+test "two commands at once act as if one ran after the other" with scenarios {
+  other = each("insert bill b", "delete bill fee", "show bill")
+  with_bill(() => check_concurrent("insert bill a --after fee", other, reads: ["show bill"]))
+}

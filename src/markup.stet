@@ -24,9 +24,10 @@ NotUtf8 is Shown {
 
 // Reads the contents of a text file, which may begin with a byte-order mark.
 pub fn parse_source(contents: [u8]) -> Bill {
-  source = contents.utf8() else fail NotUtf8 {}
-  parse_bill(source.trim_prefix("\u{feff}"))
+  parse_bill(as_text(contents).trim_prefix("\u{feff}"))
 }
+
+pub fn as_text(bytes: [u8]) -> Str { bytes.utf8() else fail NotUtf8 {} }
 
 pub fn parse_bill(source: Str) -> Bill {
   var input = scan.new(source)

@@ -17,10 +17,13 @@ TooLarge is Shown {
 
 // Returns a file that has this bill and no history.
 pub fn clean_file(bill: Bill) -> List<u8> {
-  append_save(List.filled(header.size, u8(0)), bill.retyped())
+  fast_save(List.filled(header.size, u8(0)), bill.retyped())
 }
 
-fn append_save(take file: List<u8>, bill: Bill) -> List<u8> {
+// Saves a bill at the end of the file that it was read from, without moving any text that's there.
+pub fn fast_save(take file: List<u8>, bill: Bill) -> List<u8> {
+  require file.size >= header.size
+
   var runs = List<Run>(), footnotes = List<Footnote>()
   body = store(edit file, edit runs, bill.body)
   var pieces = piece_table.joined(body)

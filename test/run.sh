@@ -25,3 +25,12 @@ diff draft out
 
 expect_exit 1 "$PROGRAM" show missing
 expect_exit 2 "$PROGRAM" show
+
+expect_exit 0 "$PROGRAM" insert bill 'scandalous ' --before fee
+expect_exit 0 "$PROGRAM" strike bill dollars
+expect_exit 0 "$PROGRAM" delete bill 'scandalous '
+expect_exit 1 "$PROGRAM" insert bill "$(printf '\377')"
+expect_exit 0 "$PROGRAM" before bill
+expect_output '§ 1. The fee is ten dollars.'
+expect_exit 0 "$PROGRAM" after bill
+expect_output '§ 1. The fee is “twenty” .'
