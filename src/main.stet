@@ -18,6 +18,7 @@ type Command =
   | show(file: cli.File)  // print the bill with its marks
   | before(file: cli.File)  // print the wording before amendment
   | after(file: cli.File)  // print the wording after amendment
+  | clean(file: cli.File, out: cli.File)  // write a new file without the drafting history
   | insert(file: cli.File, text: Text, Insertion)  // add marked text, at the end unless told where
   | delete(file: cli.File, phrase: Text, Scope)  // take words out of the draft altogether
   | strike(file: cli.File, phrase: Text, Scope)  // strike words, which stay in the bill
@@ -66,6 +67,7 @@ fn run(command: Command) -> Outcome {
     :show(file) => print_bill(load(file.path()))
     :before(file) => print_bill(wording(load(file.path()), :before))
     :after(file) => print_bill(wording(load(file.path()), :after))
+    :clean(file, out) => clean(file.path(), out.path())
     :insert(file, text, options) => {
       inserted = markup.parse_bill(argument_text(text))
       save_edit(file.path(), :insert(inserted, spot(options)), options.footnote)
@@ -107,6 +109,12 @@ fn create(file: Path, source: Path?) -> Outcome {
   typed = if source is some(path) { io.read(path) } else { io.read_stdin() }
   io.save_new(file, writer.clean_file(markup.parse_source(typed)))
   :done
+}
+
+fn clean(file: Path, out: Path) -> Outcome {
+  recovered = load(file)
+  io.save_new(out, writer.clean_file(recovered))
+  report_uncertainty(recovered)
 }
 
 fn load(file: Path) -> Bill { reader.read_bill(io.read(file)) }

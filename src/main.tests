@@ -129,3 +129,19 @@ test "two commands at once act as if one ran after the other" with scenarios {
   other = each("insert bill b", "delete bill fee", "show bill")
   with_bill(() => check_concurrent("insert bill a --after fee", other, reads: ["show bill"]))
 }
+
+test "a clean file has no trace of what was deleted" with scenarios {
+  with_bill(() => {
+    original = bytes_of("bill")
+    edit_bill("insert bill 'secret[^“hush”^]' --after 'The '")
+    edit_bill("delete bill 'secret[^1]'")
+    expect bytes_of("bill").contains("secret")
+    expect run_command("clean bill tidy") == CommandResult {}
+    expect bytes_of("tidy") == original
+    expect run_command("clean bill bill") == refusal(`"bill": it already exists`)
+  })
+}
+
+test "a clean file is written whole or not at all" with scenarios {
+  with_bill(() => check_all_or_nothing("clean bill tidy", reads: ["show tidy"]))
+}

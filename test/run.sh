@@ -34,3 +34,9 @@ expect_exit 0 "$PROGRAM" before bill
 expect_output '§ 1. The fee is ten dollars.'
 expect_exit 0 "$PROGRAM" after bill
 expect_output '§ 1. The fee is “twenty” .'
+
+grep -qa scandalous bill
+expect_exit 0 "$PROGRAM" clean bill tidy
+if grep -qa scandalous tidy; then echo "the clean file has a deleted word"; exit 1; fi
+expect_exit 0 "$PROGRAM" show tidy
+expect_output '§ 1. The fee is [-ten-]{+“twenty”+} [-dollars-].'
