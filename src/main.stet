@@ -2,6 +2,7 @@
 import cli
 import io
 import system
+import ./anatomy
 import ./bill { Bill }
 import ./edits { Edit, Spot }
 import ./markup
@@ -24,6 +25,8 @@ type Command =
   | strike(file: cli.File, phrase: Text, Scope)  // strike words, which stay in the bill
   | underline(file: cli.File, phrase: Text, Scope)  // underline words
   | plain(file: cli.File, phrase: Text, Scope)  // make words plain, even if they were uncertain
+  | inspect(file: cli.File)  // list the file's pieces, footnotes and formatting records
+  | damage(file: cli.File, record: Ordinal, out: cli.File)  // copy it, spoiling a formatting record
 
 data Scope {
   nth: Ordinal?,       // use the phrase's Nth occurrence
@@ -68,6 +71,8 @@ fn run(command: Command) -> Outcome {
     :before(file) => print_bill(wording(load(file.path()), :before))
     :after(file) => print_bill(wording(load(file.path()), :after))
     :clean(file, out) => clean(file.path(), out.path())
+    :inspect(file) => inspect(file.path())
+    :damage(file, record, out) => damage(file.path(), record, out.path())
     :insert(file, text, options) => {
       inserted = markup.parse_bill(argument_text(text))
       save_edit(file.path(), :insert(inserted, spot(options)), options.footnote)
@@ -115,6 +120,17 @@ fn clean(file: Path, out: Path) -> Outcome {
   recovered = load(file)
   io.save_new(out, writer.clean_file(recovered))
   report_uncertainty(recovered)
+}
+
+fn inspect(file: Path) -> Outcome {
+  listing = anatomy.listing(io.read(file))
+  io.with_stdout(print => print(listing))
+  :done
+}
+
+fn damage(file: Path, record: Ordinal, out: Path) -> Outcome {
+  io.save_new(out, anatomy.damaged(io.read(file), record))
+  :done
 }
 
 fn load(file: Path) -> Bill { reader.read_bill(io.read(file)) }

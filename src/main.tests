@@ -145,3 +145,26 @@ test "a clean file has no trace of what was deleted" with scenarios {
 test "a clean file is written whole or not at all" with scenarios {
   with_bill(() => check_all_or_nothing("clean bill tidy", reads: ["show tidy"]))
 }
+
+test "a damaged passage stays uncertain until its formatting is reset" with scenarios {
+  with_bill(() => {
+    expect run_command("inspect bill").stdout.contains("  2: bytes 48..51, struck\n")
+    expect run_command("damage bill 9 worn") == refusal("there's no formatting record 9")
+    expect run_command("damage bill 2 worn") == CommandResult {}
+    edit_bill("insert worn - --after 'is t'")
+    warning = "oldbill: the formatting of 3 characters is uncertain\n"
+    expect run_command("clean worn tidy") == CommandResult { exit_code: 3, stderr: warning }
+    for (command, words) in [("show", `{+twenty+}`), ("before", ""), ("after", "twenty")] {
+      printed = run_command("{command} tidy")
+      expect printed.stdout.starts_with("§ 1. The fee is [?t?]-[?en?]{words} dollars.")
+      expect printed.exit_code == 3 and printed.stderr == warning
+    }
+
+    expect run_command("strike tidy t-en")
+      == refusal("that passage's formatting is uncertain, so reset it with `plain` first")
+    edit_bill("plain tidy t-en")
+    edit_bill("strike tidy t-en")
+    edit_bill("delete tidy -")
+    expect run_command("show tidy") == CommandResult { stdout: shown }
+  })
+}

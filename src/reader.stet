@@ -26,7 +26,6 @@ Unreadable is Shown {
 // The latest save's tables. `runs` has the formatting records that the file has room for, with none
 // for each that's damaged, and `lost_runs` counts the rest.
 pub data Tables {
-  start: Size,
   pieces: List<piece_table.Record>,
   footnotes: List<Footnote>,
   runs_start: Size,
@@ -63,7 +62,7 @@ pub fn read_tables(file: [u8]) -> Tables {
     present,
     index => format_table.read_record(file, runs_start + index * format_table.record_size),
   )
-  Tables { start, pieces, footnotes, runs_start, runs, lost_runs: head.run_count - present }
+  Tables { pieces, footnotes, runs_start, runs, lost_runs: head.run_count - present }
 }
 
 pub fn read_bill(file: [u8]) -> Bill {

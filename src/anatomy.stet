@@ -1,0 +1,51 @@
+// Shows a file's tables, and damages them to make samples.
+import ./format_table
+import ./reader
+import ./search { Ordinal }
+import ./span { Span }
+
+pub fn listing(file: [u8]) -> Text {
+  tables = reader.read_tables(file)
+  var out = "Pieces, in reading order\n"
+  for index, record in tables.pieces {
+    note = if record.text_in(file) is none { ", damaged" } else { "" }
+    out.add("  {index + 1}: {byte_range(record.piece.span)}, {record.piece.encoding.label}{note}\n")
+  }
+
+  if not tables.footnotes.is_empty() { out.add("Footnotes, whose pieces come last\n") }
+  for index, footnote in tables.footnotes {
+    pieces = Int(footnote.piece_count).with_noun("piece", "pieces")
+    out.add("  {index + 1}: at byte {footnote.reference}, {pieces}\n")
+  }
+
+  out.add("Formatting records\n")
+  for index, record in tables.runs {
+    description = if record is some(run) {
+      "{byte_range(run.span)}, {run.format.label}"
+    } else {
+      "damaged"
+    }
+
+    out.add("  {index + 1}: {description}\n")
+  }
+
+  if tables.lost_runs > 0 { out.add("  and {tables.lost_runs} cut off\n") }
+  out
+}
+
+fn byte_range(span: Span) -> Text { "bytes {span.start}..{span.end}" }
+
+pub data NoRecord { number: Ordinal }
+
+NoRecord is Shown {
+  fn text(self) -> LogLine { "there's no formatting record {@number}" }
+}
+
+// Zeroes a formatting record, numbered as in the listing.
+pub fn damaged(take file: List<u8>, number: Ordinal) -> List<u8> {
+  tables = reader.read_tables(file)
+  if number > tables.runs.size { fail NoRecord { number } }
+  start = tables.runs_start + (number - 1) * format_table.record_size
+  file[start..start + format_table.record_size].fill(0)
+  file
+}
