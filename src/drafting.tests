@@ -1,0 +1,185 @@
+// Random drafting sessions, saved and read back after each step, against a model that has no file.
+import ./anatomy
+import ./bill { Bill, Character, Format }
+import ./edits { Edit }
+import ./markup { Symbol }
+import ./reader
+import ./search { Target }
+import ./span
+import ./wording { wording }
+import ./writer
+
+// Few letters, so that phrases repeat, but some of each size and the reference's own.
+table Letter | value: Char {
+  a          | 'a'
+  section    | '§'
+  quote      | '“'
+  paired     | '𝐀'
+  line_end   | '\n'
+  control    | '\u{2}'
+}
+
+type Typed = letter(Letter, Format) | footnote(Format, List<(Letter, Format)>)
+type Action = insert(List<Typed>) | delete | strike | underline | plain | damage | clean
+data Step { action: Action, footnote: u8?, at: u8, size: u8 }
+
+// In the model, a footnote's text is inside its reference, which has no letter.
+data Cell { letter: Char?, format: Format, note: List<Cell> = [] }
+
+fn cell_of(typed: Typed) -> Cell {
+  match typed {
+    :letter(letter, format) => Cell { letter: letter.value, format }
+    :footnote(format, text) => Cell {
+      letter: none,
+      format,
+      note: text.map(((letter, own)) => Cell { letter: letter.value, format: own }),
+    }
+  }
+}
+
+fn characters_of(cells: [Cell]) -> List<Character> {
+  cells.map(cell => Character {
+    glyph: if cell.letter is some(letter) { :letter(letter) } else { :reference },
+    format: cell.format,
+  })
+}
+
+fn bill_of(cells: [Cell]) -> Bill {
+  Bill(
+    characters_of(cells),
+    cells.filter(cell => cell.letter is none).map(cell => characters_of(cell.note)),
+  )
+}
+
+fn has_strikeout(format: Format) -> Bool { format is :struck | :struck_and_underlined }
+fn has_underline(format: Format) -> Bool { format is :underlined | :struck_and_underlined }
+
+fn without(cells: [Cell], is_dropped: fn(Format) -> Bool) -> List<Cell> {
+  var kept = List<Cell>()
+  for cell in cells {
+    if is_dropped(cell.format) { continue }
+    format: Format = if cell.format is :uncertain { :uncertain } else { :plain }
+    kept.push(Cell { letter: cell.letter, format, note: without(cell.note, is_dropped) })
+  }
+
+  kept
+}
+
+// Names these cells as a user would: by their words, and by which occurrence they are.
+fn target_of(cells: [Cell], start: Int, end: Int) -> Target {
+  symbols = List.filled_by(cells.size, index => {
+    if cells[index].letter is some(letter) { return Symbol.letter(letter) }
+    Symbol.reference(cells[..index + 1].count(cell => cell.letter is none))
+  })
+
+  var nth = 1
+  for earlier in 0..start {
+    if symbols[earlier..].starts_with(symbols[start..end]) { nth += 1 }
+  }
+
+  Target { phrase: symbols[start..end], nth }
+}
+
+// Takes the step in the model, and returns the same edit for the program, if there's one to make.
+fn edit_cells(edit cells: List<Cell>, step: Step, is_footnote: Bool) -> Edit? {
+  if step.action is :insert(typed) {
+    inserted = typed.map(cell_of).filter(cell => not is_footnote or cell.letter is not none)
+    at = step.at % (cells.size + 1)
+    spot: edits.Spot = if at == cells.size { :end } else { :before(target_of(cells, at, at + 1)) }
+    cells = cells[..at] + inserted + cells[at..]
+    return :insert(bill_of(inserted), spot)
+  }
+
+  if cells.is_empty() { return none }
+  start = step.at % cells.size
+  end = start + 1 + step.size % min(cells.size - start, 6)
+  target = target_of(cells, start, end)
+  if step.action is :delete {
+    cells.remove_range(start, end)
+    return :delete(target)
+  }
+
+  if step.action is :plain or cells[start..end].any(cell => cell.format is :uncertain) {
+    for edit cell in cells[start..end] { cell.format = :plain }
+    return :make_plain(target)
+  }
+
+  for edit cell in cells[start..end] {
+    is_struck = step.action is :strike or has_strikeout(cell.format)
+    is_underlined = step.action is :underline or has_underline(cell.format)
+    cell.format = if not is_struck {
+      :underlined
+    } else if is_underlined {
+      :struck_and_underlined
+    } else {
+      :struck
+    }
+  }
+
+  :add_line(if step.action is :strike { :strikeout } else { :underline }, target)
+}
+
+type Session { file: List<u8>, model: List<Cell> }
+
+fn Session.references(self) -> List<Int> {
+  List.filled_by(@model.size, index => index).filter(index => @model[index].letter is none)
+}
+
+fn Session.make_edit(edit self, step: Step) {
+  references = @references()
+  var number: search.Ordinal? = none, change: Edit? = none
+  if step.footnote is some(choice) and not references.is_empty() {
+    index = choice % references.size
+    number = index + 1
+    change = edit_cells(edit @model[references[index]].note, step, is_footnote: true)
+  } else {
+    change = edit_cells(edit @model, step, is_footnote: false)
+  }
+
+  changed = edits.edited(reader.read_bill(@file), change else return, number)
+  saved = writer.fast_save(@file, changed)
+  expect saved[32..].starts_with(@file[32..])
+  @file = saved
+}
+
+fn lose_formats(edit cells: [Cell], text: [Character], lost: span.Span) {
+  for index, character in text {
+    if character.stored is some(place) and lost.start <= place.span.start < lost.end {
+      cells[index].format = :uncertain
+    }
+  }
+}
+
+fn Session.damage(edit self, choice: u8) {
+  runs = reader.read_tables(@file).runs
+  if runs.is_empty() { return }
+  index = choice % runs.size
+  run = runs[index] else return
+  before = reader.read_bill(@file)
+  lose_formats(edit @model, before.body, run.span)
+  for number, at in @references() {
+    lose_formats(edit @model[at].note, before.footnotes[number], run.span)
+  }
+
+  @file = anatomy.damaged(@file, index + 1)
+}
+
+test "a drafting session agrees with the model" (first: List<Typed>, steps: List<Step>) {
+  model = first.map(cell_of)
+  var session = Session { file: writer.clean_file(bill_of(model)), model }
+  for step in steps {
+    match step.action {
+      :damage => session.damage(step.at)
+      :clean => session.file = writer.clean_file(reader.read_bill(session.file))
+      else => session.make_edit(step)
+    }
+
+    recovered = reader.read_bill(session.file)
+    expect recovered.retyped() == bill_of(session.model)
+    expect wording(recovered, :before).retyped() == bill_of(without(session.model, has_underline))
+    expect wording(recovered, :after).retyped() == bill_of(without(session.model, has_strikeout))
+
+    // The model has forgotten all that was deleted, so the clean file has to have done so too.
+    expect writer.clean_file(recovered) == writer.clean_file(bill_of(session.model))
+  }
+}
