@@ -9,6 +9,9 @@ pub table Format        | label: Str {
   uncertain             | "uncertain"
 }
 
+pub spec fn has_strikeout(format: Format) -> Bool { format is :struck | :struck_and_underlined }
+pub spec fn has_underline(format: Format) -> Bool { format is :underlined | :struck_and_underlined }
+
 pub type Line = strikeout | underline
 
 // Adds a line and keeps any other. An uncertain format has no answer, since nobody knows what it
@@ -34,9 +37,11 @@ pub fn count_references(text: [Character]) -> Size {
 pub type Bill { pub readonly body: List<Character>, pub readonly footnotes: List<List<Character>> }
   // No footnote outlives its reference, and no reference lacks its footnote.
   claim count_references(@body) == @footnotes.size
+  claim every footnote in @footnotes { count_references(footnote) == 0 }
 
 pub fn Bill.new(take body: List<Character>, take footnotes: List<List<Character>>) -> Bill {
   require count_references(body) == footnotes.size
+  require footnotes.all(footnote => count_references(footnote) == 0)
 
   Bill { body, footnotes }
 }
@@ -44,6 +49,7 @@ pub fn Bill.new(take body: List<Character>, take footnotes: List<List<Character>
 // Replaces part of the body. Footnotes come and go with their references.
 pub fn Bill.splice(edit self, start: Size, end: Size, inserted: Bill) {
   require start <= end <= @body.size
+  claim @body == old @body[..start] + inserted.body + old @body[end..]
 
   footnotes_start = count_references(@body[..start])
   footnotes_end = footnotes_start + count_references(@body[start..end])
@@ -65,7 +71,21 @@ pub fn Bill.set_footnote(edit self, index: Size, take text: List<Character>) {
 
 // Returns the same bill as if it had just been typed, with no trace of where it was stored.
 pub fn Bill.retyped(self) -> Bill {
+  claim result.reads_like(self)
+
   Bill { body: retyped_text(@body), footnotes: @footnotes.map(footnote => retyped_text(footnote)) }
+}
+
+// The same words with the same formatting, wherever they're stored.
+pub spec fn Bill.reads_like(self, other: Bill) -> Bool {
+  reads_alike(@body, other.body)
+    and @footnotes.size == other.footnotes.size
+    and every i, footnote in @footnotes { reads_alike(footnote, other.footnotes[i]) }
+}
+
+spec fn reads_alike(a: [Character], b: [Character]) -> Bool {
+  a.size == b.size
+    and every i in 0..a.size { a[i].glyph == b[i].glyph and a[i].format == b[i].format }
 }
 
 fn retyped_text(text: [Character]) -> List<Character> {
@@ -73,7 +93,14 @@ fn retyped_text(text: [Character]) -> List<Character> {
 }
 
 pub fn Bill.count_uncertain(self) -> Int {
-  @body.count(is_uncertain) + @footnotes.sum(footnote => footnote.count(is_uncertain))
+  var count = @body.count(is_uncertain)
+  for footnote in @footnotes {
+    for character in footnote {
+      if is_uncertain(character) { count += 1 }
+    }
+  }
+
+  count
 }
 
 fn is_uncertain(character: Character) -> Bool { character.format is :uncertain }

@@ -1,5 +1,5 @@
 // What a drafter can do to a bill.
-import ./bill { Bill, Line, with_line }
+import ./bill { Bill, Line, has_strikeout, has_underline, with_line }
 import ./search { Ordinal, Passage, Target }
 
 pub type Spot = before(Target) | after(Target) | end
@@ -58,6 +58,20 @@ fn with_body_edited(take bill: Bill, change: Edit) -> Bill {
 
 fn add_line(edit bill: Bill, passage: Passage, line: Line) {
   require passage.end <= bill.body.size
+  claim fails == old bill.body[passage.start..passage.end].any(each => each.format is :uncertain)
+  claim bill.footnotes == old bill.footnotes and bill.body.size == old bill.body.size
+  claim if succeeds {
+    every i, was in old bill.body {
+      now = bill.body[i]
+      is_inside = passage.start <= i < passage.end
+      now.glyph == was.glyph
+        and (now.format is :uncertain) == (was.format is :uncertain)
+        and has_strikeout(now.format)
+          == (has_strikeout(was.format) or (is_inside and line is :strikeout))
+        and has_underline(now.format)
+          == (has_underline(was.format) or (is_inside and line is :underline))
+    }
+  }
 
   for index in passage.start..passage.end {
     format = with_line(bill.body[index].format, line) else fail Refusal.uncertain_passage

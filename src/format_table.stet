@@ -22,12 +22,22 @@ table flags_of(format: Format) -> u8? {
 
 // Takes each character's own run, and returns the table's: in file order, with neighbors joined.
 pub fn runs_to_save(take characters: List<Run>) -> List<Run> {
+  claim every character in old characters {
+    character.format is :uncertain or is_covered(character, result)
+  }
+
   characters.retain(run => run.format is not :uncertain)
   characters.sort_by(run => run.span.start)
   joined(characters)
 }
 
+spec fn is_covered(part: Run, runs: [Run]) -> Bool {
+  any run in runs { run.span.contains(part.span) and run.format == part.format }
+}
+
 fn joined(parts: [Run]) -> List<Run> {
+  claim every part in parts { is_covered(part, result) }
+
   var runs = List<Run>()
   for part in parts {
     if runs.last() is some(last)
@@ -67,23 +77,80 @@ pub fn read_record(file: [u8], position: Size) -> Run? {
 }
 
 // The runs that can be believed, in the order of their positions.
-pub type FormatTable { runs: List<Run> }
+pub type FormatTable { pub readonly runs: List<Run> }
+  claim every i in 0..@runs.size {
+    every j in i + 1..@runs.size { @runs[i].span.end <= @runs[j].span.start }
+  }
 
 // Records that overlap contradict each other, so neither is believed.
 pub fn FormatTable.new(intact: [Run]) -> FormatTable {
+  // Nothing is made up, nothing that's contradicted is believed, and nothing else is lost.
+  claim every run in result.runs { intact.has(run) }
+  claim every run in result.runs {
+    every other in intact { other == run or not other.span.overlaps(run.span) }
+  }
+
+  claim every run in intact {
+    if intact.count(other => other.span.overlaps(run.span)) == 1 { result.runs.has(run) }
+  }
+
   sorted = intact.sorted_by(run => run.span.start)
   var runs = List<Run>(), reached = u32(0)
   for index, run in sorted {
+    invariant every i in 0..index { sorted[i].span.end <= reached }
+    invariant reached == 0 or any i in 0..index { sorted[i].span.end == reached }
+    invariant every kept in runs { sorted.has(kept) and kept.span.end <= reached }
+    invariant every kept in runs {
+      every other in sorted { other == kept or not other.span.overlaps(kept.span) }
+    }
+
+    invariant every i in 0..index {
+      if is_alone(sorted, i) { runs.has(sorted[i]) }
+    }
+
     meets_next = sorted.get(index + 1) is some(next) and next.span.start < run.span.end
     if reached <= run.span.start and not meets_next { runs.push(run) }
     reached = max(reached, run.span.end)
   }
 
+  prove every run in intact {
+    if intact.count(other => other.span.overlaps(run.span)) == 1 { runs.has(run) }
+  } by {
+    prove sorted.count(other => other.span.overlaps(run.span))
+      == intact.count(other => other.span.overlaps(run.span))
+    spec at = sorted.find(run) else 0
+    prove sorted[at] == run
+    proof alone_if_counted_once(sorted, at)
+  }
+
   FormatTable { runs }
+}
+
+spec fn is_alone(runs: [Run], index: Int) -> Bool {
+  0 <= index < runs.size
+    and every i, other in runs { i == index or not other.span.overlaps(runs[index].span) }
+}
+
+proof fn alone_if_counted_once(runs: [Run], index: Int) {
+  require 0 <= index < runs.size
+  claim if runs.count(other => other.span.overlaps(runs[index].span)) == 1 { is_alone(runs, index) }
+
+  spec run = runs[index]
+  prove runs == runs[..index] + [run] + runs[index + 1..]
+  count_join(runs[..index] + [run], runs[index + 1..], other => other.span.overlaps(run.span))
+  count_join(runs[..index], [run], other => other.span.overlaps(run.span))
+  count_range(runs[..index], other => other.span.overlaps(run.span))
+  count_range(runs[index + 1..], other => other.span.overlaps(run.span))
 }
 
 // Returns the format of the character that's stored in these bytes.
 pub fn FormatTable.format_at(self, character: Span) -> Format {
+  claim every run in @runs {
+    if run.span.contains(character) { result == run.format }
+  }
+
+  claim result is :uncertain or any run in @runs { run.span.contains(character) }
+
   index = @runs.partition_point(run => run.span.end <= character.start)
   if @runs.get(index) is some(run) and run.span.contains(character) {
     run.format

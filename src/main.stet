@@ -1,4 +1,6 @@
 // The command line. This is the only module that touches files.
+must only panic explicitly
+
 import cli
 import io
 import system
@@ -65,6 +67,18 @@ fn main() -> u8 {
 }
 
 fn run(command: Command) -> Outcome {
+  // Only an edit changes a file that's already there.
+  claim never uses files except [io.read, io.save_new, io.update]
+  claim if command is :create(..)
+      | :show(_)
+      | :before(_)
+      | :after(_)
+      | :clean(..)
+      | :inspect(_)
+      | :damage(..) {
+    io.update never called
+  }
+
   match command {
     :create(file, source) => create(file.path(), source?.path())
     :show(file) => print_bill(load(file.path()))

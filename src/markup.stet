@@ -1,7 +1,7 @@
 // Reads the text that bills are typed in: `[-struck-]`, `{+underlined+}`, `[?uncertain?]` and
 // `[^a footnote^]`, with a backslash before a character that's meant literally.
 import scan { Scanner }
-import ./bill { Bill, Character, Format, with_line }
+import ./bill { Bill, Character, Format, count_references, with_line }
 
 table Mark  | opening: Str | closing: Str {
   strikeout | "[-"         | "-]"
@@ -35,6 +35,11 @@ pub fn parse_bill(source: Str) -> Bill {
   var open_marks = List<OpenMark>(), format = Format.plain
   var footnote: List<Character>? = none
   loop {
+    invariant count_references(body) == footnotes.size + Int(footnote is not none)
+    invariant every text in footnotes { count_references(text) == 0 }
+    invariant if footnote is some(text) { count_references(text) == 0 }
+    invariant footnote is none or any open in open_marks { open.mark is :footnote }
+
     offset = input.offset()
     token = next_token(edit input) else break
     match token {

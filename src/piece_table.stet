@@ -26,7 +26,8 @@ pub fn joined(parts: [Piece]) -> List<Piece> {
 // Each record has a checksum of the piece's text, which has to be in the file already.
 pub fn append_records(edit file: List<u8>, pieces: [Piece]) {
   for piece in pieces {
-    checksum = crc.crc32(0, file[piece.span.start..piece.span.end])
+    text = file.slice(piece.span.start, piece.span.end) else panic("text is saved before its piece")
+    checksum = crc.crc32(0, text)
     file.put_le32(piece.span.start)
     file.put_le32(piece.span.end)
     file.push(piece.encoding.unit_size)

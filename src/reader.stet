@@ -1,7 +1,7 @@
 // Reconstructs a bill from a file. Damage to the formatting table makes passages uncertain, and
 // any other damage that touches the bill is refused.
 import crc
-import ./bill { Bill, Character }
+import ./bill { Bill, Character, count_references }
 import ./encoding
 import ./footnote_table { Footnote }
 import ./format_table { FormatTable, Run }
@@ -86,8 +86,16 @@ fn attach_footnotes(
   take body: List<Character>,
   take unattached: Map<u32, List<Character>>,
 ) -> Bill {
+  proved require count_references(body) == 0
+  proved require every _, text in unattached { count_references(text) == 0 }
+
   var footnotes = List<List<Character>>()
-  for edit character in body {
+  for index in 0..body.size {
+    invariant count_references(body) == footnotes.size
+    invariant every _, text in unattached { count_references(text) == 0 }
+    invariant every text in footnotes { count_references(text) == 0 }
+
+    edit character = body[index]
     if character.glyph != :letter(footnote_table.reference_letter) { continue }
     if character.stored is some(place) and unattached.swap_remove(place.span.start) is some(text) {
       character.glyph = :reference
@@ -100,6 +108,15 @@ fn attach_footnotes(
 }
 
 fn read_text(file: [u8], pieces: [piece_table.Record], formats: FormatTable) -> List<Character> {
+  claim if succeeds { count_references(result) == 0 }
+
+  // A character's format comes from its own bytes, whichever piece it's in.
+  claim if succeeds {
+    every character in result {
+      character.stored is some(place) and character.format == formats.format_at(place.span)
+    }
+  }
+
   var text = List<Character>()
   for record in pieces {
     piece = record.piece

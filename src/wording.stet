@@ -1,5 +1,5 @@
 // The wording of the law before and after a bill amends it.
-import ./bill { Bill, Character, Format }
+import ./bill { Bill, Character, Format, count_references, has_strikeout, has_underline }
 
 pub type Version = before | after
 
@@ -11,10 +11,31 @@ table belongs(format: Format, version: Version) -> Bool {
   _                    | _       => false
 }
 
+// What the bill adds wasn't the law before, and what it strikes isn't the law after.
+spec fn is_left_out(format: Format, version: Version) -> Bool {
+  if version is :before { has_underline(format) } else { has_strikeout(format) }
+}
+
+// All of the source's other characters are there in order, and only the uncertain ones are marked.
+spec fn is_wording_of(text: [Character], source: [Character], version: Version) -> Bool {
+  kept = source.filter(character => not is_left_out(character.format, version))
+  text.size == kept.size and every i in 0..text.size {
+    text[i].glyph == kept[i].glyph
+      and text[i].format == if kept[i].format is :uncertain { :uncertain } else { :plain }
+  }
+}
+
 // A footnote is in a version only if its reference is.
 pub fn wording(bill: Bill, version: Version) -> Bill {
+  claim is_wording_of(result.body, bill.body, version)
+  claim every footnote in result.footnotes {
+    any source in bill.footnotes { is_wording_of(footnote, source, version) }
+  }
+
   var footnotes = List<List<Character>>(), seen = 0
-  for character in bill.body {
+  for index, character in bill.body {
+    invariant seen == count_references(bill.body[..index])
+
     if character.glyph is not :reference { continue }
     if belongs(character.format, version) { footnotes.push(text_in(bill.footnotes[seen], version)) }
     seen += 1
@@ -24,6 +45,8 @@ pub fn wording(bill: Bill, version: Version) -> Bill {
 }
 
 fn text_in(text: [Character], version: Version) -> List<Character> {
+  claim is_wording_of(result, text, version)
+
   text.filter(character => belongs(character.format, version)).map(unmarked)
 }
 

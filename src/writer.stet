@@ -1,6 +1,6 @@
 // Saves a bill as a file: the text that isn't there yet, and then all three tables.
 import crc
-import ./bill { Bill, Character }
+import ./bill { Bill, Character, count_references }
 import ./encoding { Encoding }
 import ./footnote_table { Footnote }
 import ./format_table { Run }
@@ -20,14 +20,26 @@ pub fn clean_file(bill: Bill) -> List<u8> {
   fast_save(List.filled(header.size, u8(0)), bill.retyped())
 }
 
+// Two bills that read alike have the same clean file, whatever was deleted from either. So a clean
+// file can't give away anything that isn't in the bill.
+pub proof fn clean_file_has_no_history(a: Bill, b: Bill) {
+  require a.reads_like(b)
+  claim if clean_file(a) succeeds { clean_file(a) == clean_file(b) }
+
+  prove a.retyped() == b.retyped()
+}
+
 // Saves a bill at the end of the file that it was read from, without moving any text that's there.
 pub fn fast_save(take file: List<u8>, bill: Bill) -> List<u8> {
   require file.size >= header.size
+  claim if succeeds { result[header.size..].starts_with((old file)[header.size..]) }
 
   var runs = List<Run>(), footnotes = List<Footnote>()
   body = store(edit file, edit runs, bill.body)
   var pieces = piece_table.joined(body)
   for index, character in bill.body {
+    invariant footnotes.size == count_references(bill.body[..index])
+
     if character.glyph is not :reference { continue }
     footnote_pieces =
       piece_table.joined(store(edit file, edit runs, bill.footnotes[footnotes.size]))
@@ -82,13 +94,20 @@ fn stored_letter(character: Character) -> Char {
 }
 
 fn append_character(edit file: List<u8>, character: Character, chosen: Encoding) -> Piece {
+  letter = stored_letter(character)
+  if chosen is :one_byte and not encoding.fits_one_byte(letter) {
+    panic("a line's encoding holds all of its letters")
+  }
+
   start = to_u32(file.size)
-  encoding.append_letter(edit file, stored_letter(character), chosen)
+  encoding.append_letter(edit file, letter, chosen)
   Piece { span: Span { start, end: to_u32(file.size) }, encoding: chosen }
 }
 
 // The formatting table goes last, so that a file that's cut short loses formatting before words.
 pub fn append_tables(edit file: List<u8>, pieces: [Piece], footnotes: [Footnote], runs: [Run]) {
+  require file.size >= header.size
+
   tables_at = to_u32(file.size)
   piece_table.append_records(edit file, pieces)
   footnote_table.append_records(edit file, footnotes)
