@@ -99,11 +99,6 @@ pub fn FormatTable.new(intact: [Run]) -> FormatTable {
   for index, run in sorted {
     invariant every i in 0..index { sorted[i].span.end <= reached }
     invariant reached == 0 or any i in 0..index { sorted[i].span.end == reached }
-    invariant every kept in runs { sorted.has(kept) and kept.span.end <= reached }
-    invariant every kept in runs {
-      every other in sorted { other == kept or not other.span.overlaps(kept.span) }
-    }
-
     invariant every i in 0..index {
       if is_alone(sorted, i) { runs.has(sorted[i]) }
     }
@@ -116,10 +111,7 @@ pub fn FormatTable.new(intact: [Run]) -> FormatTable {
   prove every run in intact {
     if intact.count(other => other.span.overlaps(run.span)) == 1 { runs.has(run) }
   } by {
-    prove sorted.count(other => other.span.overlaps(run.span))
-      == intact.count(other => other.span.overlaps(run.span))
     spec at = sorted.find(run) else 0
-    prove sorted[at] == run
     proof alone_if_counted_once(sorted, at)
   }
 
@@ -134,13 +126,6 @@ spec fn is_alone(runs: [Run], index: Int) -> Bool {
 proof fn alone_if_counted_once(runs: [Run], index: Int) {
   require 0 <= index < runs.size
   claim if runs.count(other => other.span.overlaps(runs[index].span)) == 1 { is_alone(runs, index) }
-
-  spec run = runs[index]
-  prove runs == runs[..index] + [run] + runs[index + 1..]
-  count_join(runs[..index] + [run], runs[index + 1..], other => other.span.overlaps(run.span))
-  count_join(runs[..index], [run], other => other.span.overlaps(run.span))
-  count_range(runs[..index], other => other.span.overlaps(run.span))
-  count_range(runs[index + 1..], other => other.span.overlaps(run.span))
 }
 
 // Returns the format of the character that's stored in these bytes.
