@@ -19,3 +19,18 @@
    it strikes, and nothing else is left out of either.
 7. No command loses what a file already holds: an edit appends, all or nothing, and a new file never
    replaces an old one.
+
+## Other rules that a user would notice
+- `before` and `after` drop characters and nothing else, so a plain space on each side of a dropped
+  word leaves two spaces.
+- A footnote is in the wording before or after only if its reference is, and each wording numbers
+  its footnotes from 1. Formatting a reference doesn't format the footnote's text.
+- Inserted text has only the formatting of its own marks, and takes none from its neighbors.
+- An uncertain passage can't be struck or underlined until `plain` has reset it.
+- A phrase is matched exactly, and occurrences that overlap count separately.
+- A footnote can't have a footnote.
+- Typed text is UTF-8. CR LF is read as a line end, and a source's byte-order mark is dropped.
+- Printed text ends with a line end. Its brackets, braces and backslashes are escaped, and so are
+  control characters other than tabs and line ends.
+- A file that's cut short inside its formatting table is read, and the lost part is uncertain.
+- The format's positions have 32 bits, so a save whose text would pass 4 GiB is refused.
