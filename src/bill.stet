@@ -40,8 +40,8 @@ pub type Bill { pub readonly body: List<Character>, pub readonly footnotes: List
   claim every footnote in @footnotes { count_references(footnote) == 0 }
 
 pub fn Bill.new(take body: List<Character>, take footnotes: List<List<Character>>) -> Bill {
-  require count_references(body) == footnotes.size
-  require footnotes.all(footnote => count_references(footnote) == 0)
+  proved require count_references(body) == footnotes.size
+  proved require footnotes.all(footnote => count_references(footnote) == 0)
 
   Bill { body, footnotes }
 }
@@ -64,7 +64,8 @@ pub fn Bill.set_format(edit self, index: Size, format: Format) {
 }
 
 pub fn Bill.set_footnote(edit self, index: Size, take text: List<Character>) {
-  require index < @footnotes.size and count_references(text) == 0
+  require index < @footnotes.size
+  proved require count_references(text) == 0
 
   @footnotes[index] = text
 }
