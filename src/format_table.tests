@@ -17,6 +17,15 @@ test "any flipped bit spoils a record" {
   expect read_record(file, 0) is none
 }
 
+test "flags that the format doesn't define aren't believed, even with the right checksum" {
+  formats = [Format.plain, :struck, :underlined, :struck_and_underlined]
+  for flags in 0..256 {
+    var record: List<u8> = [40, 0, 0, 0, 50, 0, 0, 0, u8(flags)]
+    record.put_le32(crc.crc32(0, concat([[u8(0); 8], record])))
+    expect read_record(record, 0) == formats.get(flags).map(format => run(40, 50, format))
+  }
+}
+
 test "a record that's moved, zeroed or cut off isn't believed" {
   record = records([run(40, 300, :struck)])
   expect read_record(record + record, record_size) is none

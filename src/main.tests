@@ -105,12 +105,44 @@ test "each edit is appended, and the text that was there stays put" with scenari
   })
 }
 
+// The body and both footnotes have the same phrase three times, so only the options tell them
+// apart.
+test "each edit goes to the occurrence and the footnote that it names" with scenarios {
+  (command, expected) = each<(Text, Text)>(
+    ("delete bill X", ""),
+    ("strike bill X", `{+[-X-]+}`),
+    ("underline bill X", `{+[-X-]+}`),
+    ("plain bill X", "X"),
+    ("insert bill new --before X", "new@"),
+    ("insert bill new --after X", "@new"),
+  )
+
+  phrase = if command.starts_with("strike") { `{+X+}` } else { "[-X-]" }
+  nth = each(1..4)
+  footnote = each(0..3)
+  var texts: List<Text> = List.filled(3, "a{phrase}b{phrase}c{phrase}d")
+  source = "{texts[0]}[^{texts[1]}^][^{texts[2]}^]"
+  var found = List.filled(3, "{phrase}")
+  found[nth - 1] = expected.replace("@", phrase)
+  texts[footnote] = "a{found[0]}b{found[1]}c{found[2]}d"
+
+  scenarios.run(main, autostart: false, () => {
+    expect run_command("create bill", input: source) == CommandResult {}
+    edit_bill("{command} --nth {nth}" + if footnote == 0 { "" } else { " --footnote {footnote}" })
+    expect run_command("clean bill tidy") == CommandResult {}
+    expect run_command("show tidy") == CommandResult {
+      stdout: "{texts[0]}[^1][^2]\n\n[Footnotes]\n[^1] {texts[1]}\n[^2] {texts[2]}\n",
+    }
+  })
+}
+
 test "an edit that's refused changes nothing" with scenarios {
   with_bill(() => {
     original = bytes_of("bill")
     expect run_command("delete bill zebra") == refusal("the phrase wasn't found")
     expect run_command("delete bill en")
       == refusal("the phrase occurs 2 times, so pick one with --nth")
+    expect run_command("delete bill en --nth 3") == refusal("the phrase occurs only 2 times")
     expect run_command("strike bill a --footnote 2") == refusal("there's no footnote 2")
     expect run_command("insert missing a") == refusal(`"missing": no such file or folder`)
     expect run_command("insert draft a") == refusal("it isn't a bill file")

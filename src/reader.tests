@@ -61,6 +61,20 @@ test "tables that make no sense are refused, even with the right checksums" {
     == "the footnote table doesn't match the text"
 }
 
+test "a piece can't reach into the tables, even with the right checksum" {
+  expect shown(file_of("abc", [piece(32, 33), piece(34, 35)])) == "[?ac?]\n"
+  expect shown(file_of("abc", [piece(32, 33), piece(each(u32(34), 35), 36)]))
+    == "the piece table or the footnote table is damaged"
+}
+
+test "a formatting record that the header doesn't count is no part of the table" {
+  var file = file_of("ab", [piece(32, 34)], runs: [run(32, 33, :plain)])
+
+  // If they were read, one would give the b a format, and the other would put the a in doubt.
+  format_table.append_records(edit file, [run(33, 34, :struck), run(32, 33, :underlined)])
+  expect shown(file) == "a[?b?]\n"
+}
+
 test "a changed byte makes just its record's passage uncertain, or else is refused" {
   passages: List<Text> = ["a", "[-bb-]", "c", `{+“d”+}`, "e"]
   uncertain: List<Text> = ["[?a?]", "[?bb?]", "[?c?]", "[?“d”?]", "[?e?]"]
