@@ -2,6 +2,7 @@
 import ./anatomy
 import ./bill { Bill, Character, Format }
 import ./edits { Edit }
+import ./foreign { foreign_file }
 import ./markup { Symbol }
 import ./reader
 import ./search { Target }
@@ -20,7 +21,8 @@ table Letter | value: Char {
 }
 
 type Typed = letter(Letter, Format) | footnote(Format, List<(Letter, Format)>)
-type Action = insert(List<Typed>) | delete | strike | underline | plain | damage | clean
+type Damage = zeroed | changed_byte | cut_short
+type Action = insert(List<Typed>) | delete | strike | underline | plain | damage(Damage) | clean
 data Step { action: Action, footnote: u8?, at: u8, size: u8 }
 
 // In the model, a footnote's text is inside its reference, which has no letter.
@@ -150,36 +152,80 @@ fn lose_formats(edit cells: [Cell], text: [Character], lost: span.Span) {
   }
 }
 
-fn Session.damage(edit self, choice: u8) {
-  runs = reader.read_tables(@file).runs
-  if runs.is_empty() { return }
-  index = choice % runs.size
-  run = runs[index] else return
+// Spoils one formatting record, or cuts the table short inside it.
+fn Session.damage(edit self, kind: Damage, choice: u8) {
+  tables = reader.read_tables(@file)
+  if tables.runs.is_empty() { return }
+  first = choice % tables.runs.size
+  lost = tables.runs[
+    first..if kind is :cut_short { tables.runs.size } else { first + 1 }
+  ].filter_map(run => run?.span)
+
   before = reader.read_bill(@file)
-  lose_formats(edit @model, before.body, run.span)
-  for number, at in @references() {
-    lose_formats(edit @model[at].note, before.footnotes[number], run.span)
+  for bytes in lost {
+    lose_formats(edit @model, before.body, bytes)
+    for number, at in @references() {
+      lose_formats(edit @model[at].note, before.footnotes[number], bytes)
+    }
   }
 
-  @file = anatomy.damaged(@file, index + 1)
+  // A record that a lost one contradicted would be believed from now on, so it goes too.
+  for index, record in tables.runs {
+    if index != first and record is some(run) and lost.any(bytes => bytes.overlaps(run.span)) {
+      @file = anatomy.damaged(@file, index + 1)
+    }
+  }
+
+  position = tables.runs_start + first * 13 + choice % 13
+  match kind {
+    :zeroed => @file = anatomy.damaged(@file, first + 1)
+    // Changing a damaged record might mend it.
+    :changed_byte => if not lost.is_empty() { @file[position] ^= max(choice, 1) }
+    :cut_short => @file.truncate(position)
+  }
 }
 
-test "a drafting session agrees with the model" (first: List<Typed>, steps: List<Step>) {
-  model = first.map(cell_of)
-  var session = Session { file: writer.clean_file(bill_of(model)), model }
+fn Session.check(self) {
+  recovered = reader.read_bill(@file)
+  expect recovered.retyped() == bill_of(@model)
+  expect wording(recovered, :before).retyped() == bill_of(without(@model, has_underline))
+  expect wording(recovered, :after).retyped() == bill_of(without(@model, has_strikeout))
+
+  // The model has forgotten all that was deleted, so the clean file has to have done so too.
+  expect writer.clean_file(recovered) == writer.clean_file(bill_of(@model))
+}
+
+fn run_session(take session: Session, steps: [Step]) {
+  session.check()
   for step in steps {
     match step.action {
-      :damage => session.damage(step.at)
+      :damage(kind) => session.damage(kind, step.at)
       :clean => session.file = writer.clean_file(reader.read_bill(session.file))
       else => session.make_edit(step)
     }
 
-    recovered = reader.read_bill(session.file)
-    expect recovered.retyped() == bill_of(session.model)
-    expect wording(recovered, :before).retyped() == bill_of(without(session.model, has_underline))
-    expect wording(recovered, :after).retyped() == bill_of(without(session.model, has_strikeout))
+    session.check()
+  }
+}
 
-    // The model has forgotten all that was deleted, so the clean file has to have done so too.
-    expect writer.clean_file(recovered) == writer.clean_file(bill_of(session.model))
+test "a drafting session agrees with the model" (first: List<Typed>, steps: List<Step>) {
+  model = first.map(cell_of)
+  run_session(Session { file: writer.clean_file(bill_of(model)), model }, steps)
+}
+
+test "so does one on another program's file" (first: List<Typed>, seed: u64, steps: List<Step>) {
+  model = first.map(cell_of)
+  run_session(Session { file: foreign_file(bill_of(model), seed), model }, steps)
+}
+
+// Drawn formats seldom repeat, so this has the long passages that let a record cross several
+// pieces.
+test "a bill reads the same however it's laid out" {
+  bill = markup.parse_bill(
+    `§ 1. [-The “old” fee[^was [-𝐀 or-] [?𝐀“b?]^]-] {+is [-now[^^] 𝐀-] due+}[?[^“a”^]“x?]\u{2}.`
+  )
+
+  for seed in 0..300 {
+    expect reader.read_bill(foreign_file(bill, u64(seed))).retyped() == bill
   }
 }
