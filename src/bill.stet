@@ -46,10 +46,32 @@ pub fn Bill.new(take body: List<Character>, take footnotes: List<List<Character>
   Bill { body, footnotes }
 }
 
+// The footnote that belongs to the body's character at `index`, if that's a reference.
+pub spec fn Bill.footnote_at(self, index: Int) -> List<Character>? {
+  if not (0 <= index < @body.size and @body[index].glyph is :reference) { return none }
+  @footnotes.get(count_references(@body[..index]))
+}
+
+// Each character that was kept or inserted still has its own footnote. A bill has no footnote
+// without a reference, so those of the characters in start..end are gone.
+pub spec fn Bill.has_spliced_footnotes(
+  self,
+  was: Bill,
+  start: Int,
+  end: Int,
+  inserted: Bill,
+) -> Bool {
+  shift = start + inserted.body.size - end
+  (every i in 0..start { @footnote_at(i) == was.footnote_at(i) })
+    and (every i in 0..inserted.body.size { @footnote_at(start + i) == inserted.footnote_at(i) })
+    and every i in end..was.body.size { @footnote_at(i + shift) == was.footnote_at(i) }
+}
+
 // Replaces part of the body. Footnotes come and go with their references.
 pub fn Bill.splice(edit self, start: Size, end: Size, inserted: Bill) {
   require start <= end <= @body.size
   claim @body == old @body[..start] + inserted.body + old @body[end..]
+  claim @has_spliced_footnotes(old self, start, end, inserted)
 
   footnotes_start = count_references(@body[..start])
   footnotes_end = footnotes_start + count_references(@body[start..end])
