@@ -27,12 +27,53 @@ NoSingleMatch is Shown {
   }
 }
 
+// A letter stands for itself, and a reference is named by its footnote's number.
+spec fn is_named(text: [Character], index: Int, symbol: Symbol) -> Bool {
+  0 <= index < text.size and match symbol {
+    :letter(letter) => text[index].glyph == :letter(letter)
+    :reference(number) => text[index].glyph is :reference
+      and number == text[..index + 1].count(character => character.glyph is :reference)
+  }
+}
+
+spec fn occurs_at(text: [Character], phrase: [Symbol], start: Int) -> Bool {
+  start + phrase.size <= text.size
+    and every i, symbol in phrase { is_named(text, start + i, symbol) }
+}
+
+// Where the target begins, or none if it doesn't pick out just one place.
+pub spec fn Target.start_in(self, text: [Character]) -> Int? {
+  claim if result is some(start) { 0 <= start <= text.size - @phrase.size }
+
+  starts = starts_below(text, @phrase, text.size - @phrase.size + 1)
+  if @nth is some(nth) { return starts.get(nth - 1) }
+  if starts.size == 1 { starts[0] } else { none }
+}
+
+spec fn starts_below(text: [Character], phrase: [Symbol], limit: Int) -> [Int] {
+  range_list(0, limit).filter(start => occurs_at(text, phrase, start))
+}
+
 // Occurrences that overlap are counted separately.
 pub fn find(text: [Character], target: Target) -> Passage {
+  claim if target.start_in(text) is some(start) {
+    succeeds and result.start == start and result.end == start + target.phrase.size
+  } else {
+    fails
+  }
+
   symbols = symbols_of(text)
   size = target.phrase.size
   var occurrences: Size = 0, found: Passage? = none
-  for start in 0..=symbols.size - size {
+  for start in 0..symbols.size - size + 1 {
+    invariant occurrences == starts_below(text, target.phrase, start).size
+    invariant if starts_below(text, target.phrase, start).get((target.nth else 1) - 1) is some(at) {
+      found is some(passage) and passage.start == at and passage.end == at + size
+    } else {
+      found is none
+    }
+
+    prove (symbols[start..start + size] == target.phrase) == occurs_at(text, target.phrase, start)
     if symbols[start..start + size] != target.phrase { continue }
     occurrences += 1
     if occurrences == (target.nth else 1) { found = Passage { start, end: start + size } }
@@ -43,8 +84,12 @@ pub fn find(text: [Character], target: Target) -> Passage {
 }
 
 fn symbols_of(text: [Character]) -> List<Symbol> {
+  claim result.size == text.size and every i, symbol in result { is_named(text, i, symbol) }
+
   var symbols = List<Symbol>(), references = 0
-  for character in text {
+  for index, character in text {
+    invariant references == text[..index].count(each => each.glyph is :reference)
+
     match character.glyph {
       :letter(letter) => symbols.push(:letter(letter))
       :reference => {
