@@ -1,5 +1,5 @@
 // What a drafter can do to a bill.
-import ./bill { Bill, Line, has_strikeout, has_underline, with_line }
+import ./bill { Bill, Character, Format, Line, has_strikeout, has_underline, with_line }
 import ./search { Ordinal, Passage, Target }
 
 pub type Spot = before(Target) | after(Target) | end
@@ -18,8 +18,103 @@ Refusal is Shown {
   }
 }
 
+// The characters that an edit is about, or for an insertion the empty place where it goes. It's
+// none if the edit's phrase doesn't pick out one place.
+spec data Extent { start: Int, end: Int }
+
+spec fn extent_of(change: Edit, text: [Character]) -> Extent? {
+  claim if result is some(extent) { 0 <= extent.start <= extent.end <= text.size }
+
+  match change {
+    :insert(_, :end) => Extent { start: text.size, end: text.size }
+    :insert(_, :before(target)) => {
+      start = try target.start_in(text)
+      Extent { start, end: start }
+    }
+    :insert(_, :after(target)) => {
+      end = (try target.start_in(text)) + target.phrase.size
+      Extent { start: end, end }
+    }
+    :delete(target) | :add_line(_, target) | :make_plain(target) => {
+      start = try target.start_in(text)
+      Extent { start, end: start + target.phrase.size }
+    }
+  }
+}
+
+spec fn can_make(change: Edit, text: [Character]) -> Bool {
+  extent = extent_of(change, text) else return false
+  change is not :add_line(..)
+    or every i in extent.start..extent.end { text[i].format is not :uncertain }
+}
+
+// What each edit does to the text that it's made in.
+spec fn is_edited_text(now: [Character], was: [Character], change: Edit) -> Bool {
+  extent = extent_of(change, was) else return false
+  match change {
+    :insert(inserted, _) => now == was[..extent.start] + inserted.body + was[extent.end..]
+    :delete(_) => now == was[..extent.start] + was[extent.end..]
+    :add_line(line, _) => is_reformatted(now, was, extent.start, extent.end)
+      and every i in extent.start..extent.end { has_gained(now[i].format, was[i].format, line) }
+    :make_plain(_) => is_reformatted(now, was, extent.start, extent.end)
+      and every i in extent.start..extent.end { now[i].format is :plain }
+  }
+}
+
+// Nothing has changed but the formats in start..end.
+spec fn is_reformatted(now: [Character], was: [Character], start: Int, end: Int) -> Bool {
+  now.size == was.size and every i in 0..was.size {
+    now[i].glyph == was[i].glyph
+      and now[i].stored == was[i].stored
+      and (start <= i < end or now[i].format == was[i].format)
+  }
+}
+
+spec fn has_gained(now: Format, was: Format, line: Line) -> Bool {
+  (now is :uncertain) == (was is :uncertain)
+    and has_strikeout(now) == (has_strikeout(was) or line is :strikeout)
+    and has_underline(now) == (has_underline(was) or line is :underline)
+}
+
+// What an edit of the body does to the footnotes.
+spec fn has_edited_footnotes(now: Bill, was: Bill, change: Edit) -> Bool {
+  extent = extent_of(change, was.body) else return false
+  match change {
+    :insert(inserted, _) => now.has_spliced_footnotes(was, extent.start, extent.end, inserted)
+    :delete(_) => now.has_spliced_footnotes(was, extent.start, extent.end, Bill([], []))
+    :add_line(..) | :make_plain(_) => now.footnotes == was.footnotes
+  }
+}
+
 // Edits the footnote with this number, or else the body.
 pub fn edited(take bill: Bill, change: Edit, footnote: Ordinal?) -> Bill {
+  claim if footnote is none {
+    succeeds == can_make(change, old bill.body)
+      and if succeeds {
+        is_edited_text(result.body, old bill.body, change)
+          and has_edited_footnotes(result, old bill, change)
+      }
+  }
+
+  claim if footnote is some(number) {
+    succeeds
+      == ((old bill.footnotes).get(number - 1) is some(text)
+        and can_make(change, text)
+        and not (change is :insert(inserted, _) and inserted.footnotes.size > 0))
+  }
+
+  claim if succeeds and footnote is some(number) {
+    result.body == old bill.body
+      and result.footnotes.size == old bill.footnotes.size
+      and every i, was in old bill.footnotes {
+        if i == number - 1 {
+          is_edited_text(result.footnotes[i], was, change)
+        } else {
+          result.footnotes[i] == was
+        }
+      }
+  }
+
   number = footnote else return with_body_edited(bill, change)
   text = bill.footnotes.get(number - 1) else fail Refusal.no_footnote(number)
   changed = with_body_edited(Bill(text, []), change)
@@ -29,6 +124,10 @@ pub fn edited(take bill: Bill, change: Edit, footnote: Ordinal?) -> Bill {
 }
 
 fn with_body_edited(take bill: Bill, change: Edit) -> Bill {
+  claim succeeds == can_make(change, old bill.body)
+  claim if succeeds { is_edited_text(result.body, old bill.body, change) }
+  claim if succeeds { has_edited_footnotes(result, old bill, change) }
+
   match change {
     :insert(inserted, spot) => {
       at = match spot {
@@ -49,7 +148,7 @@ fn with_body_edited(take bill: Bill, change: Edit) -> Bill {
     }
     :make_plain(target) => {
       passage = search.find(bill.body, target)
-      for index in passage.start..passage.end { bill.set_format(index, :plain) }
+      make_plain(edit bill, passage)
     }
   }
 
@@ -60,16 +159,10 @@ fn add_line(edit bill: Bill, passage: Passage, line: Line) {
   require passage.end <= bill.body.size
   claim fails == old bill.body[passage.start..passage.end].any(each => each.format is :uncertain)
   claim bill.footnotes == old bill.footnotes and bill.body.size == old bill.body.size
+  claim is_reformatted(bill.body, old bill.body, passage.start, passage.end)
   claim if succeeds {
-    every i, was in old bill.body {
-      now = bill.body[i]
-      is_inside = passage.start <= i < passage.end
-      now.glyph == was.glyph
-        and (now.format is :uncertain) == (was.format is :uncertain)
-        and has_strikeout(now.format)
-          == (has_strikeout(was.format) or (is_inside and line is :strikeout))
-        and has_underline(now.format)
-          == (has_underline(was.format) or (is_inside and line is :underline))
+    every i in passage.start..passage.end {
+      has_gained(bill.body[i].format, (old bill.body)[i].format, line)
     }
   }
 
@@ -77,4 +170,13 @@ fn add_line(edit bill: Bill, passage: Passage, line: Line) {
     format = with_line(bill.body[index].format, line) else fail Refusal.uncertain_passage
     bill.set_format(index, format)
   }
+}
+
+fn make_plain(edit bill: Bill, passage: Passage) {
+  require passage.end <= bill.body.size
+  claim bill.footnotes == old bill.footnotes
+  claim is_reformatted(bill.body, old bill.body, passage.start, passage.end)
+  claim every i in passage.start..passage.end { bill.body[i].format is :plain }
+
+  for index in passage.start..passage.end { bill.set_format(index, :plain) }
 }
