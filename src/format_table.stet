@@ -2,9 +2,11 @@
 //
 // Plain text has records too, and each record has its own checksum. So a record that's damaged or
 // lost leaves a gap, which reads as uncertain and can't be taken for plain text.
+part proofs/format_table
+
 import crc
 import ./bill { Format }
-import ./span { Span }
+import ./span { Span, are_apart, depth }
 
 pub const record_size = 13
 const checked_size = 9
@@ -26,9 +28,34 @@ pub fn runs_to_save(take characters: List<Run>) -> List<Run> {
     character.format is :uncertain or is_covered(character, result)
   }
 
+  claim every run in result { run.format is not :uncertain }
+
+  // Each character reads back with its own format, and so an uncertain one stays uncertain.
+  claim if are_apart(spans_of(old characters)) {
+    are_apart(spans_of(result)) and every character in old characters {
+      format_from(result, character.span) == character.format
+    }
+  }
+
+  spec all = characters
   characters.retain(run => run.format is not :uncertain)
   characters.sort_by(run => run.span.start)
-  joined(characters)
+  runs = joined(characters)
+  proof formats_read_back(all, runs)
+  runs
+}
+
+pub spec fn spans_of(runs: [Run]) -> [Span] { runs.map(run => run.span) }
+
+// A record is believed unless another intact one overlaps it.
+spec fn is_believed(run: Run, intact: [Run]) -> Bool {
+  intact.count(other => other.span.overlaps(run.span)) == 1
+}
+
+// The format that FORMAT.md gives the character in these bytes.
+pub spec fn format_from(intact: [Run], character: Span) -> Format {
+  found = intact.find_where(run => run.span.contains(character) and is_believed(run, intact))
+  if found is some(index) { intact[index].format } else { :uncertain }
 }
 
 spec fn is_covered(part: Run, runs: [Run]) -> Bool {
@@ -37,9 +64,18 @@ spec fn is_covered(part: Run, runs: [Run]) -> Bool {
 
 fn joined(parts: [Run]) -> List<Run> {
   claim every part in parts { is_covered(part, result) }
+  claim every run in result {
+    any part in parts { part.format == run.format }
+  }
+
+  claim every at: u32 { depth(spans_of(result), at) == depth(spans_of(parts), at) }
 
   var runs = List<Run>()
-  for part in parts {
+  for index, part in parts {
+    invariant every at: u32 {
+      depth(spans_of(runs), at) == depth(spans_of(parts[..index]), at)
+    }
+
     if runs.last() is some(last)
         and last.span.end == part.span.start
         and last.format == part.format {
@@ -86,12 +122,9 @@ pub type FormatTable { pub readonly runs: List<Run> }
 pub fn FormatTable.new(intact: [Run]) -> FormatTable {
   // Nothing is made up, nothing that's contradicted is believed, and nothing else is lost.
   claim every run in result.runs { intact.has(run) }
-  claim every run in result.runs {
-    every other in intact { other == run or not other.span.overlaps(run.span) }
-  }
-
-  claim every run in intact {
-    if intact.count(other => other.span.overlaps(run.span)) == 1 { result.runs.has(run) }
+  claim every run in intact { result.runs.has(run) == is_believed(run, intact) }
+  claim every character: Span {
+    result.format_at(character) == format_from(intact, character)
   }
 
   sorted = intact.sorted_by(run => run.span.start)
@@ -103,29 +136,20 @@ pub fn FormatTable.new(intact: [Run]) -> FormatTable {
       if is_alone(sorted, i) { runs.has(sorted[i]) }
     }
 
+    invariant every kept in runs { is_believed(kept, sorted) }
+
+    proof alone_if_counted_once(sorted, index)
     meets_next = sorted.get(index + 1) is some(next) and next.span.start < run.span.end
     if reached <= run.span.start and not meets_next { runs.push(run) }
     reached = max(reached, run.span.end)
   }
 
-  prove every run in intact {
-    if intact.count(other => other.span.overlaps(run.span)) == 1 { runs.has(run) }
-  } by {
+  prove every run in intact { runs.has(run) == is_believed(run, intact) } by {
     spec at = sorted.find(run) else 0
     proof alone_if_counted_once(sorted, at)
   }
 
   FormatTable { runs }
-}
-
-spec fn is_alone(runs: [Run], index: Int) -> Bool {
-  0 <= index < runs.size
-    and every i, other in runs { i == index or not other.span.overlaps(runs[index].span) }
-}
-
-proof fn alone_if_counted_once(runs: [Run], index: Int) {
-  require 0 <= index < runs.size
-  claim if runs.count(other => other.span.overlaps(runs[index].span)) == 1 { is_alone(runs, index) }
 }
 
 // Returns the format of the character that's stored in these bytes.

@@ -10,3 +10,25 @@ pub fn Span.of(start: u32, end: u32) -> Span? {
 pub fn Span.contains(self, inner: Span) -> Bool { @start <= inner.start and inner.end <= @end }
 
 pub fn Span.overlaps(self, other: Span) -> Bool { @start < other.end and other.start < @end }
+
+pub spec fn Span.has(self, at: Int) -> Bool { @start <= at < @end }
+
+// How many of the spans have the byte at this position.
+pub spec fn depth(spans: [Span], at: Int) -> Int { spans.count(span => span.has(at)) }
+
+// No byte is in two of the spans.
+pub spec fn are_apart(spans: [Span]) -> Bool {
+  every at: u32 { depth(spans, at) <= 1 }
+}
+
+pub proof fn apart_in_pairs(spans: [Span]) {
+  claim are_apart(spans) == every i in 0..spans.size {
+    every j in i + 1..spans.size { not spans[i].overlaps(spans[j]) }
+  }
+
+  prove every i in 0..spans.size {
+    every j in i + 1..spans.size {
+      if spans[i].overlaps(spans[j]) { depth(spans, max(spans[i].start, spans[j].start)) >= 2 }
+    }
+  }
+}
