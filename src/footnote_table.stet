@@ -8,13 +8,33 @@ pub const reference_letter: Char = '\u{2}'
 // The piece table has the body's pieces, and then those of each footnote in this table's order.
 pub data Footnote { reference: u32, piece_count: u32 }
 
+// What FORMAT.md says a record means.
+pub spec fn footnote_in(record: [u8]) -> Footnote? {
+  Footnote { reference: try record.le32(0), piece_count: try record.le32(4) }
+}
+
+pub spec fn footnotes_in(table: [u8]) -> [Footnote?] {
+  range_list(0, table.size / 8).map(i => footnote_in(table[8 * i..8 * i + 8]))
+}
+
 pub fn append_records(edit file: List<u8>, footnotes: [Footnote]) {
-  for footnote in footnotes {
+  claim file.starts_with(old file) and file.size == old file.size + 8 * footnotes.size
+  claim footnotes_in(file[old file.size..]) == footnotes.map(footnote => some(footnote))
+
+  for index, footnote in footnotes {
+    invariant file.starts_with(old file) and file.size == old file.size + 8 * index
+    invariant every i in 0..index {
+      position = old file.size + 8 * i
+      footnote_in(file[position..position + 8]) == footnotes[i]
+    }
+
     file.put_le32(footnote.reference)
     file.put_le32(footnote.piece_count)
   }
 }
 
 pub fn read_record(record: [u8]) -> Footnote? {
+  claim result == footnote_in(record)
+
   Footnote { reference: try record.le32(0), piece_count: try record.le32(4) }
 }

@@ -90,22 +90,71 @@ fn joined(parts: [Run]) -> List<Run> {
 
 // It covers the record's position too, so a stray copy of an earlier save's record doesn't pass.
 fn checksum(position: Size, fields: [u8]) -> u32 {
+  claim result == crc.crc32_of(0, u64(position).le_bytes() + fields)
+
+  proof crc.crc32_of_concatenation(0, u64(position).le_bytes(), fields)
   crc.crc32(crc.crc32(0, u64(position).le_bytes()), fields)
 }
 
+// What FORMAT.md says a record means, if it's intact. `position` is where it is in the file.
+pub spec fn run_in(record: [u8], position: Int) -> Run? {
+  opaque
+  if record.size != 13 { return none }
+  summed = (try u64.of(position)).le_bytes() + record[..9]
+  if record.le32(9) != crc.crc32_of(0, summed) { return none }
+  (start, end) = (try record.le32(0), try record.le32(4))
+  format = try [Format.plain, :struck, :underlined, :struck_and_underlined].get(record[8])
+  if start < end { Run { span: Span { start, end }, format } } else { none }
+}
+
+// The records that `table` has room for, where `start` is its position in the file.
+pub spec fn runs_in(table: [u8], start: Int) -> [Run?] {
+  range_list(0, table.size / 13).map(i => run_in(table[13 * i..13 * i + 13], start + 13 * i))
+}
+
 pub fn append_records(edit file: List<u8>, runs: [Run]) {
-  for run in runs {
-    flags = flags_of(run.format) else continue
-    position = file.size
-    file.put_le32(run.span.start)
-    file.put_le32(run.span.end)
-    file.push(flags)
-    file.put_le32(checksum(position, file[position..]))
+  claim file.starts_with(old file)
+  claim if runs.all(run => run.format is not :uncertain) {
+    file.size == old file.size + 13 * runs.size
+      and runs_in(file[old file.size..], old file.size) == runs.map(run => some(run))
   }
+
+  for index, run in runs {
+    invariant file.starts_with(old file)
+    invariant if runs.all(each => each.format is not :uncertain) {
+      file.size == old file.size + 13 * index and every i in 0..index {
+        position = old file.size + 13 * i
+        run_in(file[position..position + 13], position) == runs[i]
+      }
+    }
+
+    append_record(edit file, run)
+  }
+}
+
+fn append_record(edit file: List<u8>, run: Run) {
+  claim file.starts_with(old file)
+  claim if run.format is not :uncertain {
+    file.size == old file.size + 13 and run_in(file[old file.size..], old file.size) == run
+  }
+
+  flags = flags_of(run.format) else return
+  position = file.size
+  file.put_le32(run.span.start)
+  file.put_le32(run.span.end)
+  file.push(flags)
+  file.put_le32(checksum(position, file[position..]))
 }
 
 // Returns none if the record is damaged or cut off.
 pub fn read_record(file: [u8], position: Size) -> Run? {
+  claim result
+    == if position + 13 <= file.size {
+      run_in(file[position..position + 13], position)
+    } else {
+      none
+    }
+
   record = try file.slice(position, position + record_size)
   if record.le32(checked_size) != checksum(position, record[..checked_size]) { return none }
   span = try Span.of(try record.le32(0), try record.le32(4))

@@ -14,7 +14,24 @@ pub data Header {
   checksum: u32,
 }
 
+// What FORMAT.md says the first bytes of a file mean, if they're intact.
+pub spec fn header_in(file: [u8]) -> Header? {
+  if file.size < 32 or file[..8] != "OLDBILL1" or file.le32(28) != crc.crc32_of(0, file[..28]) {
+    return none
+  }
+
+  Header {
+    tables_at: try file.le32(8),
+    piece_count: try file.le32(12),
+    footnote_count: try file.le32(16),
+    run_count: try file.le32(20),
+    checksum: try file.le32(24),
+  }
+}
+
 pub fn Header.bytes(self) -> List<u8> {
+  claim result.size == 32 and header_in(result) == self
+
   var out = copy signature.bytes
   for field in [@tables_at, @piece_count, @footnote_count, @run_count, @checksum] {
     out.put_le32(field)
@@ -28,6 +45,8 @@ pub fn has_signature(file: [u8]) -> Bool { file.starts_with(signature) }
 
 // Returns none if the header is damaged or cut off.
 pub fn read(file: [u8]) -> Header? {
+  claim result == header_in(file)
+
   header = Header {
     tables_at: try file.le32(8),
     piece_count: try file.le32(12),

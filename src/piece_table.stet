@@ -1,7 +1,7 @@
 // The piece table, which lists stretches of the file in the order that they're read.
 import crc
 import ./encoding { Encoding }
-import ./span { Span }
+import ./span { Span, are_apart }
 
 pub const record_size = 13
 
@@ -23,21 +23,66 @@ pub fn joined(parts: [Piece]) -> List<Piece> {
   pieces
 }
 
+pub data Record { piece: Piece, checksum: u32 }
+
+// What FORMAT.md says a record means, if it makes sense.
+pub spec fn record_in(record: [u8]) -> Record? {
+  opaque
+  (start, end) = (try record.le32(0), try record.le32(4))
+  if start >= end or record.get(8) is not some(1 | 2) { return none }
+  encoding: Encoding = if record[8] == 1 { :one_byte } else { :two_bytes }
+  Record { piece: Piece { span: Span { start, end }, encoding }, checksum: try record.le32(9) }
+}
+
+pub spec fn records_in(table: [u8]) -> [Record?] {
+  range_list(0, table.size / 13).map(i => record_in(table[13 * i..13 * i + 13]))
+}
+
+// The file has this piece's text, as it was saved.
+pub spec fn Record.is_intact(self, file: [u8]) -> Bool {
+  @piece.span.end <= file.size
+    and crc.crc32_of(0, file[@piece.span.start..@piece.span.end]) == @checksum
+}
+
 // Each record has a checksum of the piece's text, which has to be in the file already.
 pub fn append_records(edit file: List<u8>, pieces: [Piece]) {
-  for piece in pieces {
-    text = file.slice(piece.span.start, piece.span.end) else panic("text is saved before its piece")
-    checksum = crc.crc32(0, text)
-    file.put_le32(piece.span.start)
-    file.put_le32(piece.span.end)
-    file.push(piece.encoding.unit_size)
-    file.put_le32(checksum)
+  claim file.starts_with(old file) and file.size == old file.size + 13 * pieces.size
+  claim every i, piece in pieces {
+    records_in(file[old file.size..])[i] is some(record)
+      and record.piece == piece
+      and (piece.span.end > old file.size or record.is_intact(old file))
+  }
+
+  for index, piece in pieces {
+    invariant file.starts_with(old file) and file.size == old file.size + 13 * index
+    invariant every i in 0..index {
+      position = old file.size + 13 * i
+      record_in(file[position..position + 13]) is some(record)
+        and record.piece == pieces[i]
+        and (pieces[i].span.end > old file.size or record.is_intact(old file))
+    }
+
+    append_record(edit file, piece)
   }
 }
 
-pub data Record { piece: Piece, checksum: u32 }
+fn append_record(edit file: List<u8>, piece: Piece) {
+  claim file.starts_with(old file) and file.size == old file.size + 13
+  claim record_in(file[old file.size..]) is some(record)
+    and record.piece == piece
+    and record.is_intact(old file)
+
+  text = file.slice(piece.span.start, piece.span.end) else panic("text is saved before its piece")
+  checksum = crc.crc32(0, text)
+  file.put_le32(piece.span.start)
+  file.put_le32(piece.span.end)
+  file.push(piece.encoding.unit_size)
+  file.put_le32(checksum)
+}
 
 pub fn read_record(record: [u8]) -> Record? {
+  claim result == record_in(record)
+
   span = try Span.of(try record.le32(0), try record.le32(4))
   encoding = try Encoding.all.first_where(each => record.get(8) == each.unit_size)
   Record { piece: Piece { span, encoding }, checksum: try record.le32(9) }
@@ -51,8 +96,17 @@ pub fn Record.text_in(self, file: [u8]) -> [u8]? {
 
 // Formats are attached to file positions, so two characters can't be stored in the same bytes.
 pub fn any_overlap(pieces: [Piece]) -> Bool {
+  claim result == not are_apart(pieces.map(piece => piece.span))
+
   spans = pieces.map(piece => piece.span).sorted_by(span => span.start)
+  proof span.apart_in_pairs(spans)
+  prove every at: u32 {
+    span.depth(spans, at) == span.depth(pieces.map(piece => piece.span), at)
+  }
+
   for index in 1..spans.size {
+    invariant every i in 0..index - 1 { spans[i].end <= spans[i + 1].start }
+
     if spans[index - 1].overlaps(spans[index]) { return true }
   }
 
