@@ -6,6 +6,7 @@ import ./encoding
 import ./footnote_table { Footnote }
 import ./format_table { FormatTable, Run }
 import ./header
+import ./layout { layout_of }
 import ./piece_table { Piece }
 import ./span { Span }
 
@@ -34,6 +35,15 @@ pub data Tables {
 }
 
 pub fn read_tables(file: [u8]) -> Tables {
+  claim if layout_of(file) is some(found) {
+    succeeds
+      and result.pieces == found.pieces
+      and result.footnotes == found.footnotes
+      and result.runs == found.runs
+  } else {
+    fails
+  }
+
   if not header.has_signature(file) { fail Unreadable.not_a_bill }
   head = header.read(file) else fail Unreadable.header
   start = Int(head.tables_at)
@@ -42,27 +52,55 @@ pub fn read_tables(file: [u8]) -> Tables {
   if start < header.size or runs_start > file.size { fail Unreadable.tables }
   if crc.crc32(0, file[start..runs_start]) != head.checksum { fail Unreadable.tables }
 
-  var pieces = List<piece_table.Record>(), footnotes = List<Footnote>()
-  for bytes in file[start..footnotes_start].chunks(piece_table.record_size) {
-    record = piece_table.read_record(bytes) else fail Unreadable.tables
-    if record.piece.span.start < header.size or record.piece.span.end > start {
-      fail Unreadable.tables
-    }
-
-    pieces.push(record)
-  }
-
+  pieces = read_pieces(file[start..footnotes_start], start)
   if piece_table.any_overlap(pieces.map(record => record.piece)) { fail Unreadable.tables }
-  for bytes in file[footnotes_start..runs_start].chunks(footnote_table.record_size) {
-    footnotes.push(footnote_table.read_record(bytes) else fail Unreadable.tables)
-  }
-
+  footnotes = read_footnotes(file[footnotes_start..runs_start])
   present = min(Int(head.run_count), (file.size - runs_start) / format_table.record_size)
   runs = List.filled_by(
     present,
     index => format_table.read_record(file, runs_start + index * format_table.record_size),
   )
   Tables { pieces, footnotes, runs_start, runs, lost_runs: head.run_count - present }
+}
+
+fn read_pieces(table: [u8], tables_at: Int) -> List<piece_table.Record> {
+  proved require table.size % 13 == 0
+  claim succeeds == piece_table.records_in(table)
+    .all(each => each is some(record) and layout.lies_in_text(record, tables_at))
+  claim if succeeds { result == layout.present(piece_table.records_in(table)) }
+
+  var pieces = List<piece_table.Record>()
+  for index in 0..table.size / piece_table.record_size {
+    invariant pieces.size == index and every i in 0..index {
+      piece_table.records_in(table)[i] == pieces[i] and layout.lies_in_text(pieces[i], tables_at)
+    }
+
+    bytes = table.chunk(index, piece_table.record_size)
+    prove piece_table.records_in(table)[index] == piece_table.record_in(bytes)
+    record = piece_table.read_record(bytes) else fail Unreadable.tables
+    if record.piece.span.start < header.size or record.piece.span.end > tables_at {
+      fail Unreadable.tables
+    }
+
+    pieces.push(record)
+  }
+
+  pieces
+}
+
+fn read_footnotes(table: [u8]) -> List<Footnote> {
+  claim succeeds and result == layout.present(footnote_table.footnotes_in(table))
+
+  var footnotes = List<Footnote>()
+  for index in 0..table.size / footnote_table.record_size {
+    invariant footnotes.size == index
+      and every i in 0..index { footnote_table.footnotes_in(table)[i] == footnotes[i] }
+
+    bytes = table.chunk(index, footnote_table.record_size)
+    footnotes.push(footnote_table.read_record(bytes) else fail Unreadable.tables)
+  }
+
+  footnotes
 }
 
 pub fn read_bill(file: [u8]) -> Bill {
