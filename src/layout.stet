@@ -1,10 +1,11 @@
 // What FORMAT.md says a whole file means. The reader and the writer are both proved against this,
 // and neither runs any of it.
 import crc
+import ./bill { Character, Glyph }
 import ./footnote_table { Footnote }
 import ./format_table { Run }
 import ./header
-import ./piece_table { Record }
+import ./piece_table { Piece, Record, are_whole, holds_letter, pieces_of, places_in }
 import ./span { are_apart }
 
 // The latest save's tables. `runs` has none for each formatting record that's damaged.
@@ -42,4 +43,20 @@ pub spec fn present<T: Exact>(items: [T?]) -> [T] {
   }
 
   items.filter_map(item => item)
+}
+
+// Each piece has the right checksum, and is made of whole characters.
+pub spec fn has_text(file: [u8], records: [Record]) -> Bool {
+  (every record in records { record.is_intact(file) }) and are_whole(file, pieces_of(records))
+}
+
+pub spec fn letter_of(glyph: Glyph) -> Char {
+  if glyph is :letter(letter) { letter } else { '\u{2}' }
+}
+
+// The text has one character for each place, in order, and it's the one that's stored there.
+pub spec fn is_text_at(text: [Character], file: [u8], places: [Piece]) -> Bool {
+  text.size == places.size and every i in 0..text.size {
+    text[i].stored == places[i] and holds_letter(file, places[i], letter_of(text[i].glyph))
+  }
 }

@@ -7,6 +7,49 @@ pub const record_size = 13
 
 pub data Piece { span: Span, encoding: Encoding }
 
+// A character's place is a piece that has just that character.
+pub spec fn holds_letter(file: [u8], place: Piece, letter: Char) -> Bool {
+  place.span.end <= file.size
+    and file[place.span.start..place.span.end] == encoding.bytes_of(letter, place.encoding)
+}
+
+// The place of the character that begins at `start`, if a whole one does.
+pub spec fn place_at(file: [u8], piece: Piece, start: Int) -> Piece? {
+  claim if result is some(place) {
+    place.encoding == piece.encoding
+      and place.span.start == start
+      and piece.span.contains(place.span)
+  }
+
+  if not piece.span.start <= start < piece.span.end <= file.size { return none }
+  decoded = try encoding.first_letter(file[start..piece.span.end], piece.encoding)
+  Piece { ..piece, span: Span { start: u32(start), end: u32(start + decoded.size) } }
+}
+
+// From `start` on, the piece is made of whole characters.
+pub spec fn is_whole_from(file: [u8], piece: Piece, start: Int) -> Bool {
+  decreases piece.span.end - start
+
+  place = place_at(file, piece, start) else return start == piece.span.end
+  is_whole_from(file, piece, place.span.end)
+}
+
+pub spec fn places_from(file: [u8], piece: Piece, start: Int) -> [Piece] {
+  decreases piece.span.end - start
+
+  place = place_at(file, piece, start) else return []
+  [place] + places_from(file, piece, place.span.end)
+}
+
+pub spec fn are_whole(file: [u8], pieces: [Piece]) -> Bool {
+  every piece in pieces { is_whole_from(file, piece, piece.span.start) }
+}
+
+// The places of these pieces' characters, in reading order.
+pub spec fn places_in(file: [u8], pieces: [Piece]) -> [Piece] {
+  pieces.flat_map(piece => places_from(file, piece, piece.span.start))
+}
+
 // Joins each piece to the one before it, where it carries on from there in the same encoding.
 pub fn joined(parts: [Piece]) -> List<Piece> {
   var pieces = List<Piece>()
@@ -37,6 +80,8 @@ pub spec fn record_in(record: [u8]) -> Record? {
 pub spec fn records_in(table: [u8]) -> [Record?] {
   range_list(0, table.size / 13).map(i => record_in(table[13 * i..13 * i + 13]))
 }
+
+pub spec fn pieces_of(records: [Record]) -> [Piece] { records.map(record => record.piece) }
 
 // The file has this piece's text, as it was saved.
 pub spec fn Record.is_intact(self, file: [u8]) -> Bool {

@@ -6,8 +6,8 @@ import ./encoding
 import ./footnote_table { Footnote }
 import ./format_table { FormatTable, Run }
 import ./header
-import ./layout { layout_of }
-import ./piece_table { Piece }
+import ./layout { has_text, is_text_at, layout_of }
+import ./piece_table { Piece, is_whole_from, pieces_of, places_from, places_in }
 import ./span { Span }
 
 pub type Unreadable = not_a_bill | header | tables | footnotes | text(Span)
@@ -146,33 +146,73 @@ fn attach_footnotes(
 }
 
 fn read_text(file: [u8], pieces: [piece_table.Record], formats: FormatTable) -> List<Character> {
-  claim if succeeds { count_references(result) == 0 }
-
-  // A character's format comes from its own bytes, whichever piece it's in.
-  claim if succeeds {
-    every character in result {
-      character.stored is some(place) and character.format == formats.format_at(place.span)
-    }
-  }
+  claim succeeds == has_text(file, pieces)
+  claim if succeeds { is_text_at(result, file, places_in(file, pieces_of(pieces))) }
+  claim if succeeds { is_as_read(result, formats) }
 
   var text = List<Character>()
-  for record in pieces {
-    piece = record.piece
-    bytes = record.text_in(file) else fail Unreadable.text(piece.span)
-    var start = piece.span.start
-    while start < piece.span.end {
-      decoded = encoding.first_letter(bytes[start - piece.span.start..], piece.encoding)
-        else fail Unreadable.text(piece.span)
-      span = Span { start, end: start + decoded.size }
-      text.push(Character {
-        glyph: :letter(decoded.letter),
-        format: formats.format_at(span),
-        stored: Piece { ..piece, span },
-      })
+  for index, record in pieces {
+    invariant has_text(file, pieces[..index])
+    invariant is_text_at(text, file, places_in(file, pieces_of(pieces[..index])))
 
-      start = span.end
-    }
+    prove pieces_of(pieces[..index + 1]) == pieces_of(pieces[..index]) + [record.piece]
+    prove pieces_of(pieces)[index] == record.piece
+    read_piece(edit text, file, record, formats)
   }
 
   text
+}
+
+// There are no references yet, and a character's format comes from its own bytes, whichever piece
+// it's in.
+spec fn is_as_read(text: [Character], formats: FormatTable) -> Bool {
+  every character in text {
+    character.glyph is :letter(_)
+      and character.stored is some(place)
+      and character.format == formats.format_at(place.span)
+  }
+}
+
+fn read_piece(
+  edit text: List<Character>,
+  file: [u8],
+  record: piece_table.Record,
+  formats: FormatTable,
+) {
+  claim succeeds
+    == (record.is_intact(file) and is_whole_from(file, record.piece, record.piece.span.start))
+  claim if succeeds {
+    text.starts_with(old text)
+      and is_text_at(
+        text[old text.size..],
+        file,
+        places_from(file, record.piece, record.piece.span.start),
+      )
+      and is_as_read(text[old text.size..], formats)
+  }
+
+  piece = record.piece
+  bytes = record.text_in(file) else fail Unreadable.text(piece.span)
+  var start = piece.span.start
+  spec var places = List<Piece>()
+  while start < piece.span.end {
+    invariant piece.span.start <= start <= piece.span.end
+    invariant is_whole_from(file, piece, start) == is_whole_from(file, piece, piece.span.start)
+    invariant places + places_from(file, piece, start) == places_from(file, piece, piece.span.start)
+    invariant text.starts_with(old text) and is_text_at(text[old text.size..], file, places)
+    invariant is_as_read(text[old text.size..], formats)
+
+    prove bytes[start - piece.span.start..] == file[start..piece.span.end]
+    decoded = encoding.first_letter(bytes[start - piece.span.start..], piece.encoding)
+      else fail Unreadable.text(piece.span)
+    span = Span { start, end: start + decoded.size }
+    text.push(Character {
+      glyph: :letter(decoded.letter),
+      format: formats.format_at(span),
+      stored: Piece { ..piece, span },
+    })
+
+    spec places += [Piece { ..piece, span }]
+    start = span.end
+  }
 }
