@@ -1,7 +1,7 @@
 // What FORMAT.md says a whole file means. The reader and the writer are both proved against this,
 // and neither runs any of it.
 import crc
-import ./bill { Character, Glyph }
+import ./bill { Bill, Character, Glyph }
 import ./footnote_table { Footnote }
 import ./format_table { Run }
 import ./header
@@ -59,4 +59,66 @@ pub spec fn is_text_at(text: [Character], file: [u8], places: [Piece]) -> Bool {
   text.size == places.size and every i in 0..text.size {
     text[i].stored == places[i] and holds_letter(file, places[i], letter_of(text[i].glyph))
   }
+}
+
+// The footnotes' pieces are the last in the table. This is the first that belongs to the footnote
+// in this row of the footnote table, or to a later one.
+pub spec fn Layout.first_piece(self, row: Int) -> Int {
+  @pieces.size
+    - @footnotes[row.clamp(0, @footnotes.size)..].sum(footnote => Int(footnote.piece_count))
+}
+
+pub spec fn Layout.places(self, file: [u8], first: Int, end: Int) -> [Piece] {
+  if 0 <= first <= end <= @pieces.size {
+    places_in(file, pieces_of(@pieces[first..end]))
+  } else {
+    []
+  }
+}
+
+pub spec fn Layout.body_places(self, file: [u8]) -> [Piece] { @places(file, 0, @first_piece(0)) }
+
+pub spec fn Layout.footnote_places(self, file: [u8], row: Int) -> [Piece] {
+  @places(file, @first_piece(row), @first_piece(row + 1))
+}
+
+// The text is whole, and each footnote has pieces and a reference of its own. The formatting table
+// plays no part, so no damage to it can make a file unreadable.
+pub spec fn Layout.is_readable(self, file: [u8]) -> Bool {
+  @first_piece(0) >= 0
+    and has_text(file, @pieces)
+    and (every i in 0..@footnotes.size {
+      every j in i + 1..@footnotes.size { @footnotes[i].reference != @footnotes[j].reference }
+    })
+    and every footnote in @footnotes {
+      any place in @body_places(file) {
+        place.span.start == footnote.reference and holds_letter(file, place, '\u{2}')
+      }
+    }
+}
+
+// These are the characters in those places, each with the format that the table gives its bytes.
+pub spec fn Layout.gives_text(self, file: [u8], places: [Piece], text: [Character]) -> Bool {
+  is_text_at(text, file, places) and every i in 0..text.size {
+    text[i].format == format_table.format_from(present(@runs), places[i].span)
+  }
+}
+
+// This is the bill that the file holds. A character is a reference just if a footnote is attached
+// to its position, and then that's its footnote.
+pub spec fn Layout.gives_bill(self, file: [u8], bill: Bill) -> Bool {
+  places = @body_places(file)
+  @gives_text(file, places, bill.body) and every i, place in places {
+    if @footnotes.find_where(footnote => footnote.reference == place.span.start) is some(row) {
+      bill.footnote_at(i) is some(text) and @gives_text(file, @footnote_places(file, row), text)
+    } else {
+      bill.body[i].glyph is not :reference
+    }
+  }
+}
+
+pub proof fn pieces_are_sound(file: [u8], found: Layout) {
+  require layout_of(file) == found
+  claim are_apart(piece_table.spans_of(pieces_of(found.pieces)))
+  claim every record in found.pieces { record.piece.span.start >= 32 }
 }

@@ -1,7 +1,9 @@
 // The piece table, which lists stretches of the file in the order that they're read.
+part proofs/piece_table
+
 import crc
 import ./encoding { Encoding }
-import ./span { Span, are_apart }
+import ./span { Span, are_apart, depth }
 
 pub const record_size = 13
 
@@ -141,7 +143,7 @@ pub fn Record.text_in(self, file: [u8]) -> [u8]? {
 
 // Formats are attached to file positions, so two characters can't be stored in the same bytes.
 pub fn any_overlap(pieces: [Piece]) -> Bool {
-  claim result == not are_apart(pieces.map(piece => piece.span))
+  claim result == not are_apart(spans_of(pieces))
 
   spans = pieces.map(piece => piece.span).sorted_by(span => span.start)
   proof span.apart_in_pairs(spans)

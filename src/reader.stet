@@ -1,12 +1,14 @@
 // Reconstructs a bill from a file. Damage to the formatting table makes passages uncertain, and
 // any other damage that touches the bill is refused.
+part proofs/reader
+
 import crc
 import ./bill { Bill, Character, count_references }
 import ./encoding
 import ./footnote_table { Footnote }
 import ./format_table { FormatTable, Run }
 import ./header
-import ./layout { has_text, is_text_at, layout_of }
+import ./layout { Layout, has_text, is_text_at, layout_of }
 import ./piece_table { Piece, is_whole_from, pieces_of, places_from, places_in }
 import ./span { Span }
 
@@ -104,19 +106,62 @@ fn read_footnotes(table: [u8]) -> List<Footnote> {
 }
 
 pub fn read_bill(file: [u8]) -> Bill {
-  tables = read_tables(file)
-  formats = FormatTable(tables.runs.filter_map(run => run))
-
-  // The footnotes' pieces are at the end of the table, and the body has the rest.
-  var pieces = tables.pieces[..], unattached = Map<u32, List<Character>>()
-  for _, footnote in reverse tables.footnotes {
-    first = pieces.size - footnote.piece_count
-    if first < 0 or unattached.has(footnote.reference) { fail Unreadable.footnotes }
-    unattached[footnote.reference] = read_text(file, pieces[first..], formats)
-    pieces = pieces[..first]
+  claim succeeds == (layout_of(file) is some(found) and found.is_readable(file))
+  claim if succeeds {
+    layout_of(file) is some(found) and found.gives_bill(file, result)
   }
 
-  attach_footnotes(read_text(file, pieces, formats), unattached)
+  tables = read_tables(file)
+  formats = FormatTable(tables.runs.filter_map(run => run))
+  spec found = tables.layout()
+  prove layout_of(file) == found
+  proof layout.pieces_are_sound(file, found)
+
+  unattached = read_footnote_texts(file, tables, formats)
+  body_size = tables.pieces.size - tables.footnotes.sum(footnote => Int(footnote.piece_count))
+  prove body_size == found.first_piece(0)
+  proof has_text_in_parts(file, found.pieces, body_size)
+  body = read_text(file, tables.pieces[..body_size], formats)
+  prove found.gives_text(file, found.body_places(file), body)
+  proof body_is_apart(file, found, body)
+  proof references_are_found(file, found, body, unattached)
+  spec unmarked = body
+  spec texts = unattached
+  attached = attach_footnotes(body, unattached)
+  proof attached_bill_is_given(file, found, unmarked, texts, attached)
+  attached
+}
+
+// Returns the footnotes by the file positions of their references.
+fn read_footnote_texts(
+  file: [u8],
+  tables: Tables,
+  formats: FormatTable,
+) -> Map<u32, List<Character>> {
+  proved require every character: Span {
+    formats.format_at(character) == format_table.format_from(layout.present(tables.runs), character)
+  }
+
+  claim succeeds == can_read_rows(file, tables.layout(), 0)
+  claim if succeeds { has_rows(result, file, tables.layout(), 0) }
+
+  // The footnotes' pieces are at the end of the table, and the body has the rest.
+  var end = tables.pieces.size, texts = Map<u32, List<Character>>()
+  for row, footnote in reverse tables.footnotes {
+    invariant end == tables.layout().first_piece(row) and 0 <= end <= tables.pieces.size
+    invariant can_read_rows(file, tables.layout(), row)
+    invariant has_rows(texts, file, tables.layout(), row)
+
+    first = end - footnote.piece_count
+    proof one_more_row(file, tables.layout(), row)
+    if first < 0 or texts.has(footnote.reference) { fail Unreadable.footnotes }
+    text = read_text(file, tables.pieces[first..end], formats)
+    prove tables.layout().gives_text(file, tables.layout().footnote_places(file, row), text)
+    texts[footnote.reference] = text
+    end = first
+  }
+
+  texts
 }
 
 // Takes the footnotes by the file positions of their references.
@@ -126,12 +171,39 @@ fn attach_footnotes(
 ) -> Bill {
   proved require count_references(body) == 0
   proved require every _, text in unattached { count_references(text) == 0 }
+  proved require has_distinct_starts(body)
+  claim succeeds == every position, _ in old unattached {
+    any character in old body { anchor(character) == position }
+  }
+
+  claim if succeeds { is_attached(result, old body, old unattached) }
 
   var footnotes = List<List<Character>>()
   for index in 0..body.size {
     invariant count_references(body) == footnotes.size
+    invariant count_references(body[..index]) == footnotes.size
     invariant every _, text in unattached { count_references(text) == 0 }
     invariant every text in footnotes { count_references(text) == 0 }
+    invariant body.size == old body.size
+      and every i in index..body.size { body[i] == (old body)[i] }
+    invariant every position: u32 {
+      unattached.get(position)
+        == if any i in 0..index { anchor((old body)[i]) == position } {
+          none
+        } else {
+          (old unattached).get(position)
+        }
+    }
+
+    invariant every i in 0..index {
+      was = (old body)[i]
+      if anchor(was) is some(position) and (old unattached).get(position) is some(text) {
+        body[i] == Character { ..was, glyph: :reference }
+          and footnotes.get(count_references(body[..i])) == text
+      } else {
+        body[i] == was
+      }
+    }
 
     edit character = body[index]
     if character.glyph != :letter(footnote_table.reference_letter) { continue }

@@ -1,0 +1,154 @@
+// Why the bill that's put together is the one that the layout gives.
+part of reader
+
+spec fn Tables.layout(self) -> Layout {
+  Layout { pieces: @pieces, footnotes: @footnotes, runs: @runs }
+}
+
+// The footnotes from this row on have their pieces and their text, and no two share a reference.
+spec fn can_read_rows(file: [u8], found: Layout, row: Int) -> Bool {
+  0 <= row
+    and 0 <= found.first_piece(row) <= found.pieces.size
+    and has_text(file, found.pieces[found.first_piece(row)..])
+    and every i in row..found.footnotes.size {
+      every j in i + 1..found.footnotes.size {
+        found.footnotes[i].reference != found.footnotes[j].reference
+      }
+    }
+}
+
+// `texts` has the footnotes from this row on, and no others.
+spec fn has_rows(texts: Map<u32, List<Character>>, file: [u8], found: Layout, row: Int) -> Bool {
+  0 <= row
+    and (every i in row..found.footnotes.size {
+      texts.get(found.footnotes[i].reference) is some(text)
+        and found.gives_text(file, found.footnote_places(file, i), text)
+    })
+    and every position, text in texts {
+      text.all(character => character.glyph is :letter(_))
+        and any i in row..found.footnotes.size { found.footnotes[i].reference == position }
+    }
+}
+
+proof fn has_text_in_parts(file: [u8], records: [piece_table.Record], at: Int) {
+  require 0 <= at <= records.size
+  claim has_text(file, records) == (has_text(file, records[..at]) and has_text(file, records[at..]))
+
+  prove pieces_of(records) == pieces_of(records[..at]) + pieces_of(records[at..])
+}
+
+proof fn one_more_row(file: [u8], found: Layout, row: Int) {
+  require 0 <= row < found.footnotes.size and can_read_rows(file, found, row + 1)
+  claim found.first_piece(row) == found.first_piece(row + 1) - found.footnotes[row].piece_count
+  claim can_read_rows(file, found, row)
+    == (found.first_piece(row) >= 0
+      and has_text(file, found.pieces[found.first_piece(row)..found.first_piece(row + 1)])
+      and every j in row + 1..found.footnotes.size {
+        found.footnotes[j].reference != found.footnotes[row].reference
+      })
+
+  claim if can_read_rows(file, found, 0) { can_read_rows(file, found, row) }
+
+  first = found.first_piece(row)
+  prove found.first_piece(0) <= first
+  if first >= 0 {
+    has_text_in_parts(file, found.pieces[first..], found.first_piece(row + 1) - first)
+  }
+
+  if found.first_piece(0) >= 0 {
+    has_text_in_parts(file, found.pieces[found.first_piece(0)..], first - found.first_piece(0))
+  }
+}
+
+// The position by which a footnote could be attached to this character.
+spec fn anchor(character: Character) -> u32? {
+  if character.glyph is :letter('\u{2}') { character.stored?.span.start } else { none }
+}
+
+spec fn has_distinct_starts(text: [Character]) -> Bool {
+  every i in 0..text.size {
+    every j in i + 1..text.size {
+      anchor(text[i]) is none or anchor(text[i]) != anchor(text[j])
+    }
+  }
+}
+
+spec fn is_attached(bill: Bill, body: [Character], texts: Map<u32, List<Character>>) -> Bool {
+  bill.body.size == body.size and every i, was in body {
+    if anchor(was) is some(position) and texts.get(position) is some(text) {
+      bill.body[i] == Character { ..was, glyph: :reference } and bill.footnote_at(i) == text
+    } else {
+      bill.body[i] == was
+    }
+  }
+}
+
+proof fn body_is_apart(file: [u8], found: Layout, body: [Character]) {
+  require 0 <= found.first_piece(0) <= found.pieces.size
+  require has_text(file, found.pieces[..found.first_piece(0)])
+    and is_text_at(body, file, found.body_places(file))
+  require span.are_apart(piece_table.spans_of(pieces_of(found.pieces)))
+  claim has_distinct_starts(body)
+  claim every i, a in found.body_places(file) {
+    every j, b in found.body_places(file) { i == j or a.span.start != b.span.start }
+  }
+
+  pieces = pieces_of(found.pieces[..found.first_piece(0)])
+  spans = piece_table.spans_of(found.body_places(file))
+  prove every at: u32 { span.depth(spans, at) <= 1 } by {
+    piece_table.places_fill_pieces(file, pieces, at)
+    prove span.depth(piece_table.spans_of(pieces), at)
+      <= span.depth(piece_table.spans_of(pieces_of(found.pieces)), at)
+  }
+
+  span.apart_in_pairs(spans)
+}
+
+proof fn references_are_found(
+  file: [u8],
+  found: Layout,
+  body: [Character],
+  texts: Map<u32, List<Character>>,
+) {
+  require is_text_at(body, file, found.body_places(file))
+    and body.all(character => character.glyph is :letter(_))
+  require has_rows(texts, file, found, 0)
+  claim every i, place in found.body_places(file) {
+    anchor(body[i])
+      == if piece_table.holds_letter(file, place, '\u{2}') { some(place.span.start) } else { none }
+  }
+
+  claim (every position, _ in texts {
+    any character in body { anchor(character) == position }
+  })
+    == every footnote in found.footnotes {
+      any place in found.body_places(file) {
+        place.span.start == footnote.reference and piece_table.holds_letter(file, place, '\u{2}')
+      }
+    }
+}
+
+proof fn attached_bill_is_given(
+  file: [u8],
+  found: Layout,
+  body: [Character],
+  texts: Map<u32, List<Character>>,
+  bill: Bill,
+) {
+  require found.gives_text(file, found.body_places(file), body)
+    and body.all(character => character.glyph is :letter(_))
+  require has_rows(texts, file, found, 0) and is_attached(bill, body, texts)
+  require every position, _ in texts {
+    any character in body { anchor(character) == position }
+  }
+
+  require every i, a in found.body_places(file) {
+    every j, b in found.body_places(file) { i == j or a.span.start != b.span.start }
+  }
+
+  claim found.gives_bill(file, bill)
+
+  prove every i, place in found.body_places(file) {
+    if texts.has(place.span.start) { anchor(body[i]) == place.span.start }
+  }
+}
