@@ -1,5 +1,5 @@
 // A bill as a drafter sees it: characters in reading order, each with its own formatting.
-import ./piece_table { Piece }
+import ./piece_table { Piece, holds_letter }
 
 pub table Format        | label: Str {
   plain                 | "plain"
@@ -26,11 +26,20 @@ pub table with_line(format: Format, line: Line) -> Format? {
 // A reference is the spot in the text that a footnote belongs to.
 pub type Glyph = letter(Char) | reference
 
+pub spec fn letter_of(glyph: Glyph) -> Char {
+  if glyph is :letter(letter) { letter } else { '\u{2}' }
+}
+
 // `stored` is where the bill's file has this character. It's none for one that has just been typed.
 pub data Character { glyph: Glyph, format: Format = :plain, stored: Piece? = none }
 
 pub fn count_references(text: [Character]) -> Size {
   text.count(character => character.glyph is :reference)
+}
+
+// How many of these characters are stored in the byte at this position.
+pub spec fn count_stored_at(text: [Character], at: Int) -> Int {
+  text.count(character => character.stored is some(place) and place.span.has(at))
 }
 
 // The body's first reference belongs to the first footnote, and so on.
@@ -44,6 +53,39 @@ pub fn Bill.new(take body: List<Character>, take footnotes: List<List<Character>
   proved require footnotes.all(footnote => count_references(footnote) == 0)
 
   Bill { body, footnotes }
+}
+
+pub spec fn Bill.count_stored_at(self, at: Int) -> Int {
+  count_stored_at(@body, at) + @footnotes.sum(footnote => count_stored_at(footnote, at))
+}
+
+// None of its characters is in a file yet.
+pub spec fn Bill.is_typed(self) -> Bool {
+  claim if result {
+    every at: u32 { @count_stored_at(at) == 0 }
+  }
+
+  is_typed(@body) and every footnote in @footnotes { is_typed(footnote) }
+}
+
+pub spec fn is_typed(text: [Character]) -> Bool {
+  every character in text { character.stored is none }
+}
+
+// Each character that has a place in the file is really there, and has those bytes to itself. A
+// fast save relies on this, since it doesn't write those characters again.
+pub spec fn Bill.is_stored_in(self, file: [u8]) -> Bool {
+  is_stored_in(@body, file)
+    and (every footnote in @footnotes { is_stored_in(footnote, file) })
+    and every at: u32 { @count_stored_at(at) <= 1 }
+}
+
+pub spec fn is_stored_in(text: [Character], file: [u8]) -> Bool {
+  every character in text {
+    if character.stored is some(place) {
+      place.span.start >= 32 and holds_letter(file, place, letter_of(character.glyph))
+    }
+  }
 }
 
 // The footnote that belongs to the body's character at `index`, if that's a reference.
@@ -72,6 +114,13 @@ pub fn Bill.splice(edit self, start: Size, end: Size, inserted: Bill) {
   require start <= end <= @body.size
   claim @body == old @body[..start] + inserted.body + old @body[end..]
   claim @has_spliced_footnotes(old self, start, end, inserted)
+  claim every at: u32 {
+    @count_stored_at(at) <= (old self).count_stored_at(at) + inserted.count_stored_at(at)
+  }
+
+  claim every file: List<u8> {
+    if (old self).is_stored_in(file) and inserted.is_typed() { @is_stored_in(file) }
+  }
 
   footnotes_start = count_references(@body[..start])
   footnotes_end = footnotes_start + count_references(@body[start..end])
@@ -94,7 +143,7 @@ pub fn Bill.set_footnote(edit self, index: Size, take text: List<Character>) {
 
 // Returns the same bill as if it had just been typed, with no trace of where it was stored.
 pub fn Bill.retyped(self) -> Bill {
-  claim result.reads_like(self)
+  claim result.reads_like(self) and result.is_typed()
 
   Bill { body: retyped_text(@body), footnotes: @footnotes.map(footnote => retyped_text(footnote)) }
 }

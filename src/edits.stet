@@ -18,6 +18,10 @@ Refusal is Shown {
   }
 }
 
+pub spec fn Edit.is_typed(self) -> Bool {
+  if self is :insert(inserted, _) { inserted.is_typed() } else { true }
+}
+
 // The characters that an edit is about, or for an insertion the empty place where it goes. It's
 // none if the edit's phrase doesn't pick out one place.
 spec data Extent { start: Int, end: Int }
@@ -115,6 +119,12 @@ pub fn edited(take bill: Bill, change: Edit, footnote: Ordinal?) -> Bill {
       }
   }
 
+  claim every file: List<u8> {
+    if succeeds and (old bill).is_stored_in(file) and change.is_typed() {
+      result.is_stored_in(file)
+    }
+  }
+
   number = footnote else return with_body_edited(bill, change)
   text = bill.footnotes.get(number - 1) else fail Refusal.no_footnote(number)
   changed = with_body_edited(Bill(text, []), change)
@@ -127,6 +137,17 @@ fn with_body_edited(take bill: Bill, change: Edit) -> Bill {
   claim succeeds == can_make(change, old bill.body)
   claim if succeeds { is_edited_text(result.body, old bill.body, change) }
   claim if succeeds { has_edited_footnotes(result, old bill, change) }
+  claim every at: u32 {
+    if succeeds and change.is_typed() {
+      result.count_stored_at(at) <= (old bill).count_stored_at(at)
+    }
+  }
+
+  claim every file: List<u8> {
+    if succeeds and (old bill).is_stored_in(file) and change.is_typed() {
+      result.is_stored_in(file)
+    }
+  }
 
   match change {
     :insert(inserted, spot) => {

@@ -1,7 +1,7 @@
 // What FORMAT.md says a whole file means. The reader and the writer are both proved against this,
 // and neither runs any of it.
 import crc
-import ./bill { Bill, Character, Glyph }
+import ./bill { Bill, Character, letter_of }
 import ./footnote_table { Footnote }
 import ./format_table { Run }
 import ./header
@@ -48,10 +48,6 @@ pub spec fn present<T: Exact>(items: [T?]) -> [T] {
 // Each piece has the right checksum, and is made of whole characters.
 pub spec fn has_text(file: [u8], records: [Record]) -> Bool {
   (every record in records { record.is_intact(file) }) and are_whole(file, pieces_of(records))
-}
-
-pub spec fn letter_of(glyph: Glyph) -> Char {
-  if glyph is :letter(letter) { letter } else { '\u{2}' }
 }
 
 // The text has one character for each place, in order, and it's the one that's stored there.

@@ -30,6 +30,8 @@ pub fn parse_source(contents: [u8]) -> Bill {
 pub fn as_text(bytes: [u8]) -> Str { bytes.utf8() else fail NotUtf8 {} }
 
 pub fn parse_bill(source: Str) -> Bill {
+  claim if succeeds { result.is_typed() }
+
   var input = scan.new(source)
   var body = List<Character>(), footnotes = List<List<Character>>()
   var open_marks = List<OpenMark>(), format = Format.plain

@@ -3,7 +3,7 @@
 part proofs/reader
 
 import crc
-import ./bill { Bill, Character, count_references }
+import ./bill { Bill, Character, count_references, count_stored_at }
 import ./encoding
 import ./footnote_table { Footnote }
 import ./format_table { FormatTable, Run }
@@ -111,39 +111,36 @@ pub fn read_bill(file: [u8]) -> Bill {
     layout_of(file) is some(found) and found.gives_bill(file, result)
   }
 
+  claim if succeeds { result.is_stored_in(file) }
+
   tables = read_tables(file)
   formats = FormatTable(tables.runs.filter_map(run => run))
-  spec found = tables.layout()
-  prove layout_of(file) == found
-  proof layout.pieces_are_sound(file, found)
-
-  unattached = read_footnote_texts(file, tables, formats)
-  body_size = tables.pieces.size - tables.footnotes.sum(footnote => Int(footnote.piece_count))
-  prove body_size == found.first_piece(0)
-  proof has_text_in_parts(file, found.pieces, body_size)
+  proof layout.pieces_are_sound(file, tables.layout())
+  (unattached, body_size) = read_footnote_texts(file, tables, formats)
+  proof has_text_in_parts(file, tables.pieces, body_size)
   body = read_text(file, tables.pieces[..body_size], formats)
-  prove found.gives_text(file, found.body_places(file), body)
-  proof body_is_apart(file, found, body)
-  proof references_are_found(file, found, body, unattached)
-  spec unmarked = body
-  spec texts = unattached
-  attached = attach_footnotes(body, unattached)
-  proof attached_bill_is_given(file, found, unmarked, texts, attached)
-  attached
+  proof parts_make_the_bill(file, tables.layout(), body, unattached)
+  attach_footnotes(body, unattached)
 }
 
-// Returns the footnotes by the file positions of their references.
+// Returns the footnotes by the file positions of their references, and how many pieces are left.
 fn read_footnote_texts(
   file: [u8],
   tables: Tables,
   formats: FormatTable,
-) -> Map<u32, List<Character>> {
+) -> (Map<u32, List<Character>>, Size) {
   proved require every character: Span {
     formats.format_at(character) == format_table.format_from(layout.present(tables.runs), character)
   }
 
+  proved require every record in tables.pieces { record.piece.span.start >= 32 }
   claim succeeds == can_read_rows(file, tables.layout(), 0)
-  claim if succeeds { has_rows(result, file, tables.layout(), 0) }
+  claim if succeeds {
+    (found, left) = result
+    left == tables.layout().first_piece(0)
+      and has_rows(found, file, tables.layout(), 0)
+      and are_stored_in(found, file, tables.pieces[left..])
+  }
 
   // The footnotes' pieces are at the end of the table, and the body has the rest.
   var end = tables.pieces.size, texts = Map<u32, List<Character>>()
@@ -151,17 +148,24 @@ fn read_footnote_texts(
     invariant end == tables.layout().first_piece(row) and 0 <= end <= tables.pieces.size
     invariant can_read_rows(file, tables.layout(), row)
     invariant has_rows(texts, file, tables.layout(), row)
+    invariant are_stored_in(texts, file, tables.pieces[end..])
 
     first = end - footnote.piece_count
     proof one_more_row(file, tables.layout(), row)
     if first < 0 or texts.has(footnote.reference) { fail Unreadable.footnotes }
     text = read_text(file, tables.pieces[first..end], formats)
     prove tables.layout().gives_text(file, tables.layout().footnote_places(file, row), text)
+    proof text_is_stored(text, file, tables.pieces[first..end])
+    prove every at: u32 {
+      records_at(tables.pieces[first..], at)
+        == records_at(tables.pieces[first..end], at) + records_at(tables.pieces[end..], at)
+    }
+
     texts[footnote.reference] = text
     end = first
   }
 
-  texts
+  (texts, end)
 }
 
 // Takes the footnotes by the file positions of their references.
@@ -177,6 +181,7 @@ fn attach_footnotes(
   }
 
   claim if succeeds { is_attached(result, old body, old unattached) }
+  claim if succeeds { is_made_of(result, old body, old unattached) }
 
   var footnotes = List<List<Character>>()
   for index in 0..body.size {
@@ -203,6 +208,16 @@ fn attach_footnotes(
       } else {
         body[i] == was
       }
+    }
+
+    invariant every text in footnotes {
+      any _, was in old unattached { text == was }
+    }
+
+    invariant every at: u32 { count_stored_at(body, at) == count_stored_at(old body, at) }
+    invariant every at: u32 {
+      footnotes.sum(text => count_stored_at(text, at)) + count_in_texts(unattached, at)
+        == count_in_texts(old unattached, at)
     }
 
     edit character = body[index]

@@ -152,3 +152,93 @@ proof fn attached_bill_is_given(
     if texts.has(place.span.start) { anchor(body[i]) == place.span.start }
   }
 }
+
+spec fn records_at(records: [piece_table.Record], at: Int) -> Int {
+  claim result == span.depth(piece_table.spans_of(pieces_of(records)), at)
+
+  records.count(record => record.piece.span.has(at))
+}
+
+spec fn count_in_texts(texts: Map<u32, List<Character>>, at: Int) -> Int {
+  texts.values().sum(text => count_stored_at(text, at))
+}
+
+// These texts are stored in the bytes of these pieces.
+spec fn are_stored_in(
+  texts: Map<u32, List<Character>>,
+  file: [u8],
+  records: [piece_table.Record],
+) -> Bool {
+  (every _, text in texts { bill.is_stored_in(text, file) })
+    and every at: u32 { count_in_texts(texts, at) == records_at(records, at) }
+}
+
+// The bill has each of these characters once, and no others.
+spec fn is_made_of(whole: Bill, body: [Character], texts: Map<u32, List<Character>>) -> Bool {
+  (every text in whole.footnotes {
+    any _, was in texts { text == was }
+  })
+    and every at: u32 {
+      whole.count_stored_at(at) == count_stored_at(body, at) + count_in_texts(texts, at)
+    }
+}
+
+proof fn text_is_stored(text: [Character], file: [u8], records: [piece_table.Record]) {
+  require has_text(file, records) and is_text_at(text, file, places_in(file, pieces_of(records)))
+  require every record in records { record.piece.span.start >= 32 }
+  claim bill.is_stored_in(text, file)
+  claim every at: u32 { count_stored_at(text, at) == records_at(records, at) }
+
+  places = places_in(file, pieces_of(records))
+  prove every at: u32 {
+    span.depth(piece_table.spans_of(places), at) == records_at(records, at)
+  } by {
+    piece_table.places_fill_pieces(file, pieces_of(records), at)
+  }
+
+  prove every place in places { records_at(records, place.span.start) >= 1 }
+}
+
+// Once the body and the footnotes have been read, all that's left is to attach them.
+proof fn parts_make_the_bill(
+  file: [u8],
+  found: Layout,
+  body: [Character],
+  texts: Map<u32, List<Character>>,
+) {
+  require layout_of(file) == found
+    and can_read_rows(file, found, 0)
+    and has_text(file, found.pieces)
+  require found.gives_text(file, found.body_places(file), body)
+    and body.all(character => character.glyph is :letter(_))
+  require has_rows(texts, file, found, 0)
+    and are_stored_in(texts, file, found.pieces[found.first_piece(0)..])
+  claim has_distinct_starts(body)
+  claim found.is_readable(file) == every position, _ in texts {
+    any character in body { anchor(character) == position }
+  }
+
+  claim every whole: Bill {
+    if found.is_readable(file)
+        and is_attached(whole, body, texts)
+        and is_made_of(whole, body, texts) {
+      found.gives_bill(file, whole) and whole.is_stored_in(file)
+    }
+  }
+
+  size = found.first_piece(0)
+  layout.pieces_are_sound(file, found)
+  has_text_in_parts(file, found.pieces, size)
+  body_is_apart(file, found, body)
+  references_are_found(file, found, body, texts)
+  text_is_stored(body, file, found.pieces[..size])
+  prove every at: u32 {
+    records_at(found.pieces[..size], at) + records_at(found.pieces[size..], at) <= 1
+  }
+
+  prove every whole: Bill {
+    if found.is_readable(file) and is_attached(whole, body, texts) { found.gives_bill(file, whole) }
+  } by {
+    attached_bill_is_given(file, found, body, texts, whole)
+  }
+}
