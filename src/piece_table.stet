@@ -52,10 +52,34 @@ pub spec fn places_in(file: [u8], pieces: [Piece]) -> [Piece] {
   pieces.flat_map(piece => places_from(file, piece, piece.span.start))
 }
 
+// In any file where these are the places of characters, the pieces read as just those characters.
+pub spec fn is_joined_from(pieces: [Piece], places: [Piece]) -> Bool {
+  opaque
+  every file: List<u8> {
+    if places.all(place => is_place(file, place)) {
+      are_whole(file, pieces) and places_in(file, pieces) == places
+    }
+  }
+}
+
+pub spec fn is_place(file: [u8], piece: Piece) -> Bool {
+  place_at(file, piece, piece.span.start) == piece
+}
+
 // Joins each piece to the one before it, where it carries on from there in the same encoding.
 pub fn joined(parts: [Piece]) -> List<Piece> {
+  claim is_joined_from(result, parts)
+  claim every at: u32 { depth(spans_of(result), at) == depth(spans_of(parts), at) }
+
   var pieces = List<Piece>()
-  for part in parts {
+  for index, part in parts {
+    invariant is_joined_from(pieces, parts[..index])
+    invariant every at: u32 {
+      depth(spans_of(pieces), at) == depth(spans_of(parts[..index]), at)
+    }
+
+    proof one_more_part(pieces, parts[..index], part)
+    prove parts[..index + 1] == parts[..index] + [part]
     if pieces.last() is some(last)
         and last.span.end == part.span.start
         and last.encoding == part.encoding {

@@ -1,10 +1,13 @@
 // Saves a bill as a file: the text that isn't there yet, and then all three tables.
+part proofs/writer
+
 import crc
 import ./bill { Bill, Character, count_references }
 import ./encoding { Encoding }
 import ./footnote_table { Footnote }
 import ./format_table { Run }
 import ./header { Header }
+import ./layout
 import ./piece_table { Piece }
 import ./span { Span }
 
@@ -107,21 +110,48 @@ fn append_character(edit file: List<u8>, character: Character, chosen: Encoding)
 // The formatting table goes last, so that a file that's cut short loses formatting before words.
 pub fn append_tables(edit file: List<u8>, pieces: [Piece], footnotes: [Footnote], runs: [Run]) {
   require file.size >= header.size
+  claim file.size >= old file.size and file[32..].starts_with((old file)[32..])
+  claim if succeeds and can_be_tables(pieces, runs, old file.size) {
+    has_tables(file, pieces, footnotes, runs)
+  }
 
   tables_at = to_u32(file.size)
   piece_table.append_records(edit file, pieces)
+  spec with_pieces = file
   footnote_table.append_records(edit file, footnotes)
+  spec with_footnotes = file
   checksum = crc.crc32(0, file[tables_at..])
   format_table.append_records(edit file, runs)
-  file[..header.size].copy_from(
-    Header {
-      tables_at,
-      piece_count: to_u32(pieces.size),
-      footnote_count: to_u32(footnotes.size),
-      run_count: to_u32(runs.size),
-      checksum,
-    }.bytes()
-  )
+  spec with_runs = file
+  head = Header {
+    tables_at,
+    piece_count: to_u32(pieces.size),
+    footnote_count: to_u32(footnotes.size),
+    run_count: to_u32(runs.size),
+    checksum,
+  }
+
+  file[..header.size].copy_from(head.bytes())
+  prove header.header_in(file) == head by {
+    prove file[..32] == head.bytes() and file[..28] == head.bytes()[..28]
+  }
+
+  prove file[tables_at..with_pieces.size] == with_pieces[tables_at..]
+  prove file[with_pieces.size..with_footnotes.size] == with_footnotes[with_pieces.size..]
+  prove file[tables_at..with_footnotes.size] == with_footnotes[tables_at..]
+  prove file[with_footnotes.size..] == with_runs[with_footnotes.size..]
+  prove every piece in pieces {
+    if 32 <= piece.span.start and piece.span.end <= tables_at {
+      file[piece.span.start..piece.span.end] == (old file)[piece.span.start..piece.span.end]
+    }
+  }
+
+  prove if can_be_tables(pieces, runs, tables_at) { has_tables(file, pieces, footnotes, runs) } by {
+    spec records = layout.present(piece_table.records_in(with_pieces[tables_at..]))
+    prove piece_table.pieces_of(records) == pieces
+    prove records.map(record => record.piece.span) == piece_table.spans_of(pieces)
+    prove layout.present(footnotes.map(footnote => some(footnote))) == footnotes
+  }
 }
 
 fn to_u32(number: Size) -> u32 { u32.of(number) else fail TooLarge {} }
