@@ -75,12 +75,12 @@ pub spec fn is_typed(text: [Character]) -> Bool {
 // Each character that has a place in the file is really there, and has those bytes to itself. A
 // fast save relies on this, since it doesn't write those characters again.
 pub spec fn Bill.is_stored_in(self, file: [u8]) -> Bool {
-  is_stored_in(@body, file)
-    and (every footnote in @footnotes { is_stored_in(footnote, file) })
+  text_is_in(@body, file)
+    and (every footnote in @footnotes { text_is_in(footnote, file) })
     and every at: u32 { @count_stored_at(at) <= 1 }
 }
 
-pub spec fn is_stored_in(text: [Character], file: [u8]) -> Bool {
+pub spec fn text_is_in(text: [Character], file: [u8]) -> Bool {
   every character in text {
     if character.stored is some(place) {
       place.span.start >= 32 and holds_letter(file, place, letter_of(character.glyph))
@@ -155,7 +155,7 @@ pub spec fn Bill.reads_like(self, other: Bill) -> Bool {
     and every i, footnote in @footnotes { reads_alike(footnote, other.footnotes[i]) }
 }
 
-spec fn reads_alike(a: [Character], b: [Character]) -> Bool {
+pub spec fn reads_alike(a: [Character], b: [Character]) -> Bool {
   a.size == b.size
     and every i in 0..a.size { a[i].glyph == b[i].glyph and a[i].format == b[i].format }
 }

@@ -118,3 +118,24 @@ pub proof fn pieces_are_sound(file: [u8], found: Layout) {
   claim are_apart(piece_table.spans_of(pieces_of(found.pieces)))
   claim every record in found.pieces { record.piece.span.start >= 32 }
 }
+
+// No two characters of the body begin at the same position.
+pub proof fn body_is_apart(file: [u8], found: Layout) {
+  require layout_of(file) == found
+    and found.first_piece(0) >= 0
+    and are_whole(file, pieces_of(found.pieces))
+  claim every i, a in found.body_places(file) {
+    every j, b in found.body_places(file) { i == j or a.span.start != b.span.start }
+  }
+
+  pieces_are_sound(file, found)
+  pieces = pieces_of(found.pieces[..found.first_piece(0)])
+  spans = piece_table.spans_of(found.body_places(file))
+  prove every at: u32 { span.depth(spans, at) <= 1 } by {
+    piece_table.places_fill_pieces(file, pieces, at)
+    prove span.depth(piece_table.spans_of(pieces), at)
+      <= span.depth(piece_table.spans_of(pieces_of(found.pieces)), at)
+  }
+
+  span.apart_in_pairs(spans)
+}

@@ -116,6 +116,8 @@ fn spot(options: Insertion) -> Spot {
 }
 
 fn save_edit(file: Path, change: Edit, footnote: Ordinal?) -> Outcome {
+  proved require change.is_typed()
+
   io.update(file, contents => {
     saved = contents else fail io.error(file, :missing)
     writer.fast_save(saved, edits.edited(reader.read_bill(saved), change, footnote))

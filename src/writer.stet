@@ -2,14 +2,15 @@
 part proofs/writer
 
 import crc
-import ./bill { Bill, Character, count_references }
+import ./bill { Bill, Character, count_references, count_stored_at, letter_of }
 import ./encoding { Encoding }
 import ./footnote_table { Footnote }
 import ./format_table { Run }
 import ./header { Header }
-import ./layout
-import ./piece_table { Piece }
-import ./span { Span }
+import ./layout { Layout }
+import ./piece_table { Piece, holds_letter, is_joined_from }
+import ./reader
+import ./span { Span, depth }
 
 // File positions have 32 bits.
 pub data TooLarge {}
@@ -20,6 +21,8 @@ TooLarge is Shown {
 
 // Returns a file that has this bill and no history.
 pub fn clean_file(bill: Bill) -> List<u8> {
+  claim if succeeds { reader.read_bill(result).reads_like(bill) }
+
   fast_save(List.filled(header.size, u8(0)), bill.retyped())
 }
 
@@ -35,34 +38,62 @@ pub proof fn clean_file_has_no_history(a: Bill, b: Bill) {
 // Saves a bill at the end of the file that it was read from, without moving any text that's there.
 pub fn fast_save(take file: List<u8>, bill: Bill) -> List<u8> {
   require file.size >= header.size
+  proved require bill.is_stored_in(file)
   claim if succeeds { result[header.size..].starts_with((old file)[header.size..]) }
+  claim if succeeds { reader.read_bill(result).reads_like(bill) }
 
   var runs = List<Run>(), footnotes = List<Footnote>()
   body = store(edit file, edit runs, bill.body)
   var pieces = piece_table.joined(body)
+  spec var notes = List<List<Piece>>()  // The places of each footnote's characters.
   for index, character in bill.body {
-    invariant footnotes.size == count_references(bill.body[..index])
+    invariant has_references(footnotes, bill.body[..index], body)
+    invariant has_pieces(pieces, footnotes, body, notes)
+    invariant keeps_text(file, old file) and are_saved(bill, body, notes, file, runs)
+    invariant has_each_byte(pieces, runs, bill, notes.size, old file.size, file.size)
 
     if character.glyph is not :reference { continue }
-    footnote_pieces =
-      piece_table.joined(store(edit file, edit runs, bill.footnotes[footnotes.size]))
-    footnotes.push(Footnote {
+    spec (earlier_file, earlier_runs) = (file, runs)
+    places = store(edit file, edit runs, bill.footnotes[footnotes.size])
+    proof all_stay_saved(bill, body, notes, earlier_file, earlier_runs, file, runs)
+    footnote_pieces = piece_table.joined(places)
+    footnote = Footnote {
       reference: body[index].span.start,
       piece_count: to_u32(footnote_pieces.size),
-    })
+    }
 
+    proof one_more_footnote(pieces, footnotes, body, notes, footnote_pieces, footnote, places)
+    footnotes.push(footnote)
     pieces.extend(footnote_pieces)
+    spec notes += [places]
   }
 
-  append_tables(edit file, pieces, footnotes, format_table.runs_to_save(runs))
+  proof stored_once(bill, old file, file.size, pieces)
+  spec (text, characters) = (file, runs)
+  saved_runs = format_table.runs_to_save(runs)
+  append_tables(edit file, pieces, footnotes, saved_runs)
+  proof all_stay_saved(bill, body, notes, text, characters, file, characters)
+  proof reads_back(bill, file, pieces, footnotes, saved_runs, characters, body, notes)
   file
 }
 
 // Appends the characters that aren't in the file yet, and returns where each character is. It also
 // adds a run for each.
 fn store(edit file: List<u8>, edit runs: List<Run>, text: [Character]) -> List<Piece> {
+  proved require file.size >= 32 and bill.text_is_in(text, file)
+  claim file.starts_with(old file) and runs.starts_with(old runs)
+  claim if succeeds { result.size == text.size }
+  claim if succeeds {
+    is_saved(text, result, file, runs)
+      and adds_bytes(result, text, old file.size, file.size, old runs, runs)
+  }
+
   var places = List<Piece>(), line_encoding: Encoding? = none
   for index, character in text {
+    invariant file.starts_with(old file) and runs.starts_with(old runs)
+    invariant is_saved(text[..index], places, file, runs)
+    invariant adds_bytes(places, text[..index], old file.size, file.size, old runs, runs)
+
     place = character.stored else {
       chosen = line_encoding else encoding_of_new_line(text[index..])
       line_encoding = chosen
@@ -97,6 +128,13 @@ fn stored_letter(character: Character) -> Char {
 }
 
 fn append_character(edit file: List<u8>, character: Character, chosen: Encoding) -> Piece {
+  claim file.starts_with(old file)
+  claim if succeeds {
+    result.span.start == old file.size
+      and result.span.end == file.size
+      and holds_letter(file, result, letter_of(character.glyph))
+  }
+
   letter = stored_letter(character)
   if chosen is :one_byte and not encoding.fits_one_byte(letter) {
     panic("a line's encoding holds all of its letters")

@@ -83,27 +83,6 @@ spec fn is_attached(bill: Bill, body: [Character], texts: Map<u32, List<Characte
   }
 }
 
-proof fn body_is_apart(file: [u8], found: Layout, body: [Character]) {
-  require 0 <= found.first_piece(0) <= found.pieces.size
-  require has_text(file, found.pieces[..found.first_piece(0)])
-    and is_text_at(body, file, found.body_places(file))
-  require span.are_apart(piece_table.spans_of(pieces_of(found.pieces)))
-  claim has_distinct_starts(body)
-  claim every i, a in found.body_places(file) {
-    every j, b in found.body_places(file) { i == j or a.span.start != b.span.start }
-  }
-
-  pieces = pieces_of(found.pieces[..found.first_piece(0)])
-  spans = piece_table.spans_of(found.body_places(file))
-  prove every at: u32 { span.depth(spans, at) <= 1 } by {
-    piece_table.places_fill_pieces(file, pieces, at)
-    prove span.depth(piece_table.spans_of(pieces), at)
-      <= span.depth(piece_table.spans_of(pieces_of(found.pieces)), at)
-  }
-
-  span.apart_in_pairs(spans)
-}
-
 proof fn references_are_found(
   file: [u8],
   found: Layout,
@@ -169,7 +148,7 @@ spec fn are_stored_in(
   file: [u8],
   records: [piece_table.Record],
 ) -> Bool {
-  (every _, text in texts { bill.is_stored_in(text, file) })
+  (every _, text in texts { bill.text_is_in(text, file) })
     and every at: u32 { count_in_texts(texts, at) == records_at(records, at) }
 }
 
@@ -186,7 +165,7 @@ spec fn is_made_of(whole: Bill, body: [Character], texts: Map<u32, List<Characte
 proof fn text_is_stored(text: [Character], file: [u8], records: [piece_table.Record]) {
   require has_text(file, records) and is_text_at(text, file, places_in(file, pieces_of(records)))
   require every record in records { record.piece.span.start >= 32 }
-  claim bill.is_stored_in(text, file)
+  claim bill.text_is_in(text, file)
   claim every at: u32 { count_stored_at(text, at) == records_at(records, at) }
 
   places = places_in(file, pieces_of(records))
@@ -229,7 +208,7 @@ proof fn parts_make_the_bill(
   size = found.first_piece(0)
   layout.pieces_are_sound(file, found)
   has_text_in_parts(file, found.pieces, size)
-  body_is_apart(file, found, body)
+  layout.body_is_apart(file, found)
   references_are_found(file, found, body, texts)
   text_is_stored(body, file, found.pieces[..size])
   prove every at: u32 {
