@@ -165,6 +165,10 @@ fn retyped_text(text: [Character]) -> List<Character> {
 }
 
 pub fn Bill.count_uncertain(self) -> Int {
+  claim result
+    == @body.count(each => each.format is :uncertain)
+      + @footnotes.sum(footnote => footnote.count(each => each.format is :uncertain))
+
   var count = @body.count(is_uncertain)
   for footnote in @footnotes {
     for character in footnote {

@@ -216,3 +216,36 @@ pub fn FormatTable.format_at(self, character: Span) -> Format {
     :uncertain
   }
 }
+
+// Changing any one byte of an intact record spoils it, so it can't give a wrong format.
+pub proof fn changed_byte_spoils_record(record: [u8], position: Size, at: Int, byte: u8) {
+  require run_in(record, position) is not none
+  require 0 <= at < record.size and byte != record[at]
+  claim run_in(record.with_item_at(at, byte), position) is none
+
+  changed = record.with_item_at(at, byte)
+  summed = u64(position).le_bytes() + record[..9]
+  if at < 9 {
+    prove u64(position).le_bytes() + changed[..9] == summed.with_item_at(8 + at, byte)
+    crc.crc32_shows_change(0, summed, 8 + at, byte)
+  } else {
+    prove changed[..9] == record[..9] and changed.le32(9) != record.le32(9)
+  }
+}
+
+// When records are lost from a table in which none overlap, the characters that they covered become
+// uncertain, and every other keeps its format.
+pub proof fn damage_stays_in_its_passage(whole: [Run], is_lost: fn(Run) -> Bool, character: Span) {
+  require are_apart(spans_of(whole))
+  claim format_from(whole.filter(run => not is_lost(run)), character)
+    == if whole.any(run => is_lost(run) and run.span.contains(character)) {
+      :uncertain
+    } else {
+      format_from(whole, character)
+    }
+
+  left = whole.filter(run => not is_lost(run))
+  prove every at: u32 { depth(spans_of(left), at) <= depth(spans_of(whole), at) }
+  all_are_believed(whole)
+  all_are_believed(left)
+}
