@@ -4,6 +4,7 @@ import ./bill { Bill, Character, Format }
 import ./edits { Edit }
 import ./foreign { foreign_file }
 import ./markup { Symbol }
+import ./printing
 import ./reader
 import ./search { Target }
 import ./span
@@ -65,6 +66,53 @@ fn without(cells: [Cell], is_dropped: fn(Format) -> Bool) -> List<Cell> {
   }
 
   kept
+}
+
+fn marked(text: Str, format: Format) -> Text {
+  if format is :uncertain { return "[?{text}?]" }
+  inner = if has_strikeout(format) { "[-{text}-]" } else { "{text}" }
+  if has_underline(format) { `{+` + inner + "+}" } else { inner }
+}
+
+fn escaped(letter: Char) -> Text {
+  if letter == '\u{2}' { `\u{0002}` } else { "{letter}" }
+}
+
+// The cells as a drafter could type them, with marks around each one.
+fn typed_text(cells: [Cell]) -> Text {
+  cells
+    .map(cell => {
+      text = if cell.letter is some(letter) {
+        escaped(letter)
+      } else {
+        "[^{typed_text(cell.note)}^]"
+      }
+
+      marked(text, cell.format)
+    })
+    .join("")
+}
+
+// The cells as they're printed, with marks around each passage.
+fn printed_passages(cells: [Cell]) -> Text {
+  words = List.filled_by(cells.size, index => {
+    number = cells[..index + 1].count(cell => cell.letter is none)
+    text = if cells[index].letter is some(letter) { escaped(letter) } else { "[^{number}]" }
+    (text, cells[index].format)
+  })
+
+  words
+    .chunks_by(word => word.1)
+    .map(passage => marked(passage.map(word => word.0).join(""), passage[0].1))
+    .join("")
+}
+
+fn printed_bill(cells: [Cell]) -> Text {
+  notes = cells.filter(cell => cell.letter is none)
+  var parts = [printed_passages(cells)].list()
+  if not notes.is_empty() { parts.push("\n[Footnotes]") }
+  for index, cell in notes { parts.push("[^{index + 1}] {printed_passages(cell.note)}") }
+  parts.filter(part => not part.is_empty()).map(part => "{part.trim_suffix("\n")}\n").join("")
 }
 
 // Names these cells as a user would: by their words, and by which occurrence they are.
@@ -188,6 +236,7 @@ fn Session.damage(edit self, kind: Damage, choice: u8) {
 fn Session.check(self) {
   recovered = reader.read_bill(@file)
   expect recovered.retyped() == bill_of(@model)
+  expect printing.marked_text(recovered) == printed_bill(@model)
   expect wording(recovered, :before).retyped() == bill_of(without(@model, has_underline))
   expect wording(recovered, :after).retyped() == bill_of(without(@model, has_strikeout))
 
@@ -206,6 +255,11 @@ fn run_session(take session: Session, steps: [Step]) {
 
     session.check()
   }
+}
+
+test "typed text is read as the model's bill" (typed: List<Typed>) {
+  model = typed.map(cell_of)
+  expect markup.parse_bill(typed_text(model)) == bill_of(model)
 }
 
 test "a drafting session agrees with the model" (first: List<Typed>, steps: List<Step>) {

@@ -63,6 +63,15 @@ test "a damaged formatting table is reported, and the bill is still shown" with 
   })
 }
 
+test "even one uncertain character is reported, in the body or a footnote" with scenarios {
+  with_bill(() => {
+    edit_bill("insert bill [?x?]" + each("", " --footnote 1"))
+    ran = run_command(each("show bill", "before bill", "after bill", "clean bill tidy"))
+    expect ran.exit_code == 3
+      and ran.stderr == "oldbill: the formatting of 1 character is uncertain\n"
+  })
+}
+
 test "a file is created whole or not at all" with scenarios {
   with_bill(() => check_all_or_nothing("create new draft", reads: ["show new"]))
 }
@@ -144,6 +153,8 @@ test "an edit that's refused changes nothing" with scenarios {
       == refusal("the phrase occurs 2 times, so pick one with --nth")
     expect run_command("delete bill en --nth 3") == refusal("the phrase occurs only 2 times")
     expect run_command("strike bill a --footnote 2") == refusal("there's no footnote 2")
+    expect run_command("insert bill [^a^] --footnote 1")
+      == refusal("a footnote can't have a footnote")
     expect run_command("insert missing a") == refusal(`"missing": no such file or folder`)
     expect run_command("insert draft a") == refusal("it isn't a bill file")
     expect run_command("insert bill a --before fee --after fee").exit_code == 2

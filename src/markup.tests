@@ -18,6 +18,11 @@ test "lone brackets and escapes are ordinary characters" {
 }
 
 expect reprinted("a\r\nb") == "a\nb\n"
+expect reprinted(`a\tb`) == "a\tb\n"
+
+test "a byte-order mark is dropped only from the start of a source" {
+  expect parse_source("\u{feff}a\u{feff}") == parse_bill(`a\u{feff}`)
+}
 
 test "a mistake is reported with its place" {
   expect reprinted("a\nb [-c") == "2:3 [- is never closed"
@@ -25,8 +30,9 @@ test "a mistake is reported with its place" {
   expect reprinted(`[-{+a-]+}`) == "1:6 expected +} before -]"
   expect reprinted("[^a[^b^]^]") == "1:4 a footnote can't have a footnote"
   expect reprinted("a[^1]") == "1:2 write a footnote in place, as [^its text^]"
-  expect reprinted("[-[?a?]-]") == "1:3 an uncertain passage can't be struck or underlined"
-  expect reprinted(each(`\`, `\x`, `\u{d800}`, `\u{110000}`, `\u{41`))
+  expect reprinted(each("[-[?a?]-]", `{+[?a?]+}`, "[?[-a-]?]", `[?{+a+}?]`))
+    == "1:3 an uncertain passage can't be struck or underlined"
+  expect reprinted(each(`\`, `\x`, `\u{d800}`, `\u{110000}`, `\u{41`, `\u41}`))
     .starts_with("1:2 expected one")
 }
 

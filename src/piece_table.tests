@@ -17,5 +17,14 @@ test "a record finds its text, unless that has changed" {
   expect record.text_in("ab") is none
 }
 
+test "a record needs a width of 1 or 2, and some text" {
+  for width in 0..256 {
+    record = read_record([32, 0, 0, 0, 34, 0, 0, 0, u8(width), 0, 0, 0, 0])
+    expect (record is not none) == (width is 1 | 2)
+  }
+
+  expect read_record([32, 0, 0, 0, each(u8(31), 32), 0, 0, 0, 1, 0, 0, 0, 0]) is none
+}
+
 expect any_overlap([piece(5, 9), piece(0, 2), piece(8, 10)])
 expect not any_overlap([piece(5, 9), piece(0, 5), piece(9, 10)])

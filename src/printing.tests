@@ -18,6 +18,13 @@ test "footnotes are numbered and listed below the body" {
     == "a[^1][-[^2]-]\n\n[Footnotes]\n[^1] one\n[^2] [-two-]\n"
 }
 
+test "numbers of more than one digit, on footnotes that are empty" {
+  lines =
+    marked_text(Bill(List.filled(11, Character { glyph: :reference }), List.filled(11, []))).lines()
+  expect lines[0].ends_with("[^9][^10][^11]")
+  expect lines.last_items(2) == ["[^10] ", "[^11] "]
+}
+
 test "the bill's own words can't pass for marks, or drive the terminal" {
   expect marked_text(Bill(letters(`[-a-] {+b+} \`), [])) == `\[-a-\] \{+b+\} \\` + "\n"
   expect marked_text(Bill(letters("\u{1b}\t\u{202e}\n"), []))

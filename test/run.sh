@@ -30,6 +30,8 @@ expect_exit 0 "$PROGRAM" insert bill 'scandalous ' --before fee
 expect_exit 0 "$PROGRAM" strike bill dollars
 expect_exit 0 "$PROGRAM" delete bill 'scandalous '
 expect_exit 1 "$PROGRAM" insert bill "$(printf '\377')"
+expect_exit 1 "$PROGRAM" delete bill "$(printf '\377')"
+grep -q "isn't UTF-8" err
 expect_exit 0 "$PROGRAM" before bill
 expect_output '§ 1. The fee is ten dollars.'
 expect_exit 0 "$PROGRAM" after bill
