@@ -23,10 +23,6 @@ pub fn append_records(edit file: List<u8>, footnotes: [Footnote]) {
 
   for index, footnote in footnotes {
     invariant file.starts_with(old file) and file.size == old file.size + 8 * index
-    invariant every i in 0..index {
-      position = old file.size + 8 * i
-      footnote_in(file[position..position + 8]) == footnotes[i]
-    }
 
     file.put_le32(footnote.reference)
     file.put_le32(footnote.piece_count)

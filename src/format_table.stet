@@ -71,11 +71,7 @@ fn joined(parts: [Run]) -> List<Run> {
   claim every at: u32 { depth(spans_of(result), at) == depth(spans_of(parts), at) }
 
   var runs = List<Run>()
-  for index, part in parts {
-    invariant every at: u32 {
-      depth(spans_of(runs), at) == depth(spans_of(parts[..index]), at)
-    }
-
+  for part in parts {
     if runs.last() is some(last)
         and last.span.end == part.span.start
         and last.format == part.format {
@@ -92,7 +88,6 @@ fn joined(parts: [Run]) -> List<Run> {
 fn checksum(position: Size, fields: [u8]) -> u32 {
   claim result == crc.crc32_of(0, u64(position).le_bytes() + fields)
 
-  proof crc.crc32_of_concatenation(0, u64(position).le_bytes(), fields)
   crc.crc32(crc.crc32(0, u64(position).le_bytes()), fields)
 }
 
@@ -120,7 +115,6 @@ pub fn append_records(edit file: List<u8>, runs: [Run]) {
   }
 
   for index, run in runs {
-    invariant file.starts_with(old file)
     invariant if runs.all(each => each.format is not :uncertain) {
       file.size == old file.size + 13 * index and every i in 0..index {
         position = old file.size + 13 * i
@@ -187,15 +181,9 @@ pub fn FormatTable.new(intact: [Run]) -> FormatTable {
 
     invariant every kept in runs { is_believed(kept, sorted) }
 
-    proof alone_if_counted_once(sorted, index)
     meets_next = sorted.get(index + 1) is some(next) and next.span.start < run.span.end
     if reached <= run.span.start and not meets_next { runs.push(run) }
     reached = max(reached, run.span.end)
-  }
-
-  prove every run in intact { runs.has(run) == is_believed(run, intact) } by {
-    spec at = sorted.find(run) else 0
-    proof alone_if_counted_once(sorted, at)
   }
 
   FormatTable { runs }
@@ -227,9 +215,9 @@ pub proof fn changed_byte_spoils_record(record: [u8], position: Size, at: Int, b
   summed = u64(position).le_bytes() + record[..9]
   if at < 9 {
     prove u64(position).le_bytes() + changed[..9] == summed.with_item_at(8 + at, byte)
+
+    // The proof doesn't need this step, but it's the reason: a CRC-32 shows any one changed byte.
     crc.crc32_shows_change(0, summed, 8 + at, byte)
-  } else {
-    prove changed[..9] == record[..9] and changed.le32(9) != record.le32(9)
   }
 }
 
@@ -245,7 +233,6 @@ pub proof fn damage_stays_in_its_passage(whole: [Run], is_lost: fn(Run) -> Bool,
     }
 
   left = whole.filter(run => not is_lost(run))
-  prove every at: u32 { depth(spans_of(left), at) <= depth(spans_of(whole), at) }
   all_are_believed(whole)
   all_are_believed(left)
 }

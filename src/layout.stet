@@ -133,8 +133,6 @@ pub proof fn body_is_apart(file: [u8], found: Layout) {
   spans = piece_table.spans_of(found.body_places(file))
   prove every at: u32 { span.depth(spans, at) <= 1 } by {
     piece_table.places_fill_pieces(file, pieces, at)
-    prove span.depth(piece_table.spans_of(pieces), at)
-      <= span.depth(piece_table.spans_of(pieces_of(found.pieces)), at)
   }
 
   span.apart_in_pairs(spans)

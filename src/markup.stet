@@ -38,7 +38,6 @@ pub fn parse_bill(source: Str) -> Bill {
   var footnote: List<Character>? = none
   loop {
     invariant count_references(body) == footnotes.size + Int(footnote is not none)
-    invariant every text in footnotes { count_references(text) == 0 }
     invariant if footnote is some(text) { count_references(text) == 0 }
     invariant footnote is none or any open in open_marks { open.mark is :footnote }
 

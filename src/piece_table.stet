@@ -73,13 +73,7 @@ pub fn joined(parts: [Piece]) -> List<Piece> {
 
   var pieces = List<Piece>()
   for index, part in parts {
-    invariant is_joined_from(pieces, parts[..index])
-    invariant every at: u32 {
-      depth(spans_of(pieces), at) == depth(spans_of(parts[..index]), at)
-    }
-
     proof one_more_part(pieces, parts[..index], part)
-    prove parts[..index + 1] == parts[..index] + [part]
     if pieces.last() is some(last)
         and last.span.end == part.span.start
         and last.encoding == part.encoding {
@@ -124,17 +118,7 @@ pub fn append_records(edit file: List<u8>, pieces: [Piece]) {
       and (piece.span.end > old file.size or record.is_intact(old file))
   }
 
-  for index, piece in pieces {
-    invariant file.starts_with(old file) and file.size == old file.size + 13 * index
-    invariant every i in 0..index {
-      position = old file.size + 13 * i
-      record_in(file[position..position + 13]) is some(record)
-        and record.piece == pieces[i]
-        and (pieces[i].span.end > old file.size or record.is_intact(old file))
-    }
-
-    append_record(edit file, piece)
-  }
+  for piece in pieces { append_record(edit file, piece) }
 }
 
 fn append_record(edit file: List<u8>, piece: Piece) {
@@ -171,9 +155,6 @@ pub fn any_overlap(pieces: [Piece]) -> Bool {
 
   spans = pieces.map(piece => piece.span).sorted_by(span => span.start)
   proof span.apart_in_pairs(spans)
-  prove every at: u32 {
-    span.depth(spans, at) == span.depth(pieces.map(piece => piece.span), at)
-  }
 
   for index in 1..spans.size {
     invariant every i in 0..index - 1 { spans[i].end <= spans[i + 1].start }

@@ -117,7 +117,6 @@ pub fn read_bill(file: [u8]) -> Bill {
   formats = FormatTable(tables.runs.filter_map(run => run))
   proof layout.pieces_are_sound(file, tables.layout())
   (unattached, body_size) = read_footnote_texts(file, tables, formats)
-  proof has_text_in_parts(file, tables.pieces, body_size)
   body = read_text(file, tables.pieces[..body_size], formats)
   proof parts_make_the_bill(file, tables.layout(), body, unattached)
   attach_footnotes(body, unattached)
@@ -156,10 +155,6 @@ fn read_footnote_texts(
     text = read_text(file, tables.pieces[first..end], formats)
     prove tables.layout().gives_text(file, tables.layout().footnote_places(file, row), text)
     proof text_is_stored(text, file, tables.pieces[first..end])
-    prove every at: u32 {
-      records_at(tables.pieces[first..], at)
-        == records_at(tables.pieces[first..end], at) + records_at(tables.pieces[end..], at)
-    }
 
     texts[footnote.reference] = text
     end = first
@@ -238,15 +233,7 @@ fn read_text(file: [u8], pieces: [piece_table.Record], formats: FormatTable) -> 
   claim if succeeds { is_as_read(result, formats) }
 
   var text = List<Character>()
-  for index, record in pieces {
-    invariant has_text(file, pieces[..index])
-    invariant is_text_at(text, file, places_in(file, pieces_of(pieces[..index])))
-
-    prove pieces_of(pieces[..index + 1]) == pieces_of(pieces[..index]) + [record.piece]
-    prove pieces_of(pieces)[index] == record.piece
-    read_piece(edit text, file, record, formats)
-  }
-
+  for record in pieces { read_piece(edit text, file, record, formats) }
   text
 }
 
@@ -283,11 +270,9 @@ fn read_piece(
   var start = piece.span.start
   spec var places = List<Piece>()
   while start < piece.span.end {
-    invariant piece.span.start <= start <= piece.span.end
     invariant is_whole_from(file, piece, start) == is_whole_from(file, piece, piece.span.start)
     invariant places + places_from(file, piece, start) == places_from(file, piece, piece.span.start)
     invariant text.starts_with(old text) and is_text_at(text[old text.size..], file, places)
-    invariant is_as_read(text[old text.size..], formats)
 
     prove bytes[start - piece.span.start..] == file[start..piece.span.end]
     decoded = encoding.first_letter(bytes[start - piece.span.start..], piece.encoding)

@@ -87,9 +87,7 @@ fn symbols_of(text: [Character]) -> List<Symbol> {
   claim result.size == text.size and every i, symbol in result { is_named(text, i, symbol) }
 
   var symbols = List<Symbol>(), references = 0
-  for index, character in text {
-    invariant references == text[..index].count(each => each.glyph is :reference)
-
+  for character in text {
     match character.glyph {
       :letter(letter) => symbols.push(:letter(letter))
       :reference => {

@@ -90,10 +90,6 @@ fn store(edit file: List<u8>, edit runs: List<Run>, text: [Character]) -> List<P
 
   var places = List<Piece>(), line_encoding: Encoding? = none
   for index, character in text {
-    invariant file.starts_with(old file) and runs.starts_with(old runs)
-    invariant is_saved(text[..index], places, file, runs)
-    invariant adds_bytes(places, text[..index], old file.size, file.size, old runs, runs)
-
     place = character.stored else {
       chosen = line_encoding else encoding_of_new_line(text[index..])
       line_encoding = chosen
@@ -170,13 +166,11 @@ pub fn append_tables(edit file: List<u8>, pieces: [Piece], footnotes: [Footnote]
   }
 
   file[..header.size].copy_from(head.bytes())
-  prove header.header_in(file) == head by {
-    prove file[..32] == head.bytes() and file[..28] == head.bytes()[..28]
-  }
 
+  // Each table, and the text, is still as it was when it was written.
+  prove header.header_in(file) == head
   prove file[tables_at..with_pieces.size] == with_pieces[tables_at..]
   prove file[with_pieces.size..with_footnotes.size] == with_footnotes[with_pieces.size..]
-  prove file[tables_at..with_footnotes.size] == with_footnotes[tables_at..]
   prove file[with_footnotes.size..] == with_runs[with_footnotes.size..]
   prove every piece in pieces {
     if 32 <= piece.span.start and piece.span.end <= tables_at {

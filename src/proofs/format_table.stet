@@ -6,18 +6,11 @@ spec fn is_alone(runs: [Run], index: Int) -> Bool {
     and every i, other in runs { i == index or not other.span.overlaps(runs[index].span) }
 }
 
-proof fn alone_if_counted_once(runs: [Run], index: Int) {
-  require 0 <= index < runs.size
-  claim is_believed(runs[index], runs) == is_alone(runs, index)
-}
-
 proof fn all_are_believed(runs: [Run]) {
   require are_apart(spans_of(runs))
   claim every i, run in runs { is_alone(runs, i) and is_believed(run, runs) }
 
   span.apart_in_pairs(spans_of(runs))
-  prove every i in 0..runs.size { is_alone(runs, i) }
-  prove every i, run in runs { is_believed(run, runs) } by { alone_if_counted_once(runs, i) }
 }
 
 proof fn formats_read_back(characters: [Run], runs: [Run]) {
@@ -37,14 +30,8 @@ proof fn formats_read_back(characters: [Run], runs: [Run]) {
 
   if not are_apart(spans_of(characters)) { return }
   prove every at: u32 { depth(spans_of(runs), at) <= depth(spans_of(characters), at) }
-  prove are_apart(spans_of(runs))
   all_are_believed(runs)
   prove every character in characters {
     if character.format is :uncertain { depth(spans_of(runs), character.span.start) == 0 }
-  } by {
-    at = character.span.start
-    prove depth(spans_of(characters), at)
-      == characters.count(run => run.format is not :uncertain and run.span.has(at))
-        + characters.count(run => run.format is :uncertain and run.span.has(at))
   }
 }

@@ -12,8 +12,6 @@ pub proof fn places_fill_pieces(file: [u8], pieces: [Piece], at: Int) {
   rest = pieces[..pieces.size - 1]
   places_fill_pieces(file, rest, at)
   places_fill_piece(file, last, last.span.start, at)
-  prove pieces == rest + [last]
-  prove places_in(file, pieces) == places_in(file, rest) + places_from(file, last, last.span.start)
 }
 
 proof fn places_fill_piece(file: [u8], piece: Piece, start: Int, at: Int) {
@@ -50,8 +48,6 @@ proof fn one_more_part(pieces: [Piece], places: [Piece], part: Piece) {
     }
   }
 
-  prove is_joined_from(pieces + [part], places + [part])
-
   last = pieces.last() else return
   if not continues(part, last) { return }
   rest = pieces[..pieces.size - 1]
@@ -73,11 +69,7 @@ proof fn one_more_letter(file: [u8], last: Piece, part: Piece, start: Int) {
   claim places_from(file, join(last, part), start) == places_from(file, last, start) + [part]
 
   if place_at(file, last, start) is some(place) {
-    prove file[start..part.span.end].starts_with(file[start..place.span.end])
-    prove place_at(file, join(last, part), start) == place
     one_more_letter(file, last, part, place.span.end)
-  } else {
-    prove place_at(file, join(last, part), start) == part
   }
 }
 

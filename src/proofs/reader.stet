@@ -33,8 +33,6 @@ spec fn has_rows(texts: Map<u32, List<Character>>, file: [u8], found: Layout, ro
 proof fn has_text_in_parts(file: [u8], records: [piece_table.Record], at: Int) {
   require 0 <= at <= records.size
   claim has_text(file, records) == (has_text(file, records[..at]) and has_text(file, records[at..]))
-
-  prove pieces_of(records) == pieces_of(records[..at]) + pieces_of(records[at..])
 }
 
 proof fn one_more_row(file: [u8], found: Layout, row: Int) {
@@ -50,13 +48,8 @@ proof fn one_more_row(file: [u8], found: Layout, row: Int) {
   claim if can_read_rows(file, found, 0) { can_read_rows(file, found, row) }
 
   first = found.first_piece(row)
-  prove found.first_piece(0) <= first
   if first >= 0 {
     has_text_in_parts(file, found.pieces[first..], found.first_piece(row + 1) - first)
-  }
-
-  if found.first_piece(0) >= 0 {
-    has_text_in_parts(file, found.pieces[found.first_piece(0)..], first - found.first_piece(0))
   }
 }
 
@@ -207,7 +200,6 @@ proof fn parts_make_the_bill(
 
   size = found.first_piece(0)
   layout.pieces_are_sound(file, found)
-  has_text_in_parts(file, found.pieces, size)
   layout.body_is_apart(file, found)
   references_are_found(file, found, body, texts)
   text_is_stored(body, file, found.pieces[..size])

@@ -29,20 +29,6 @@ spec fn is_saved(text: [Character], places: [Piece], file: [u8], runs: [Run]) ->
   }
 }
 
-proof fn stays_saved(
-  text: [Character],
-  places: [Piece],
-  file: [u8],
-  runs: [Run],
-  later: [u8],
-  more_runs: [Run],
-) {
-  require is_saved(text, places, file, runs)
-    and keeps_text(later, file)
-    and more_runs.starts_with(runs)
-  claim is_saved(text, places, later, more_runs)
-}
-
 // The body is saved, and so is each footnote whose places are in `notes`.
 spec fn are_saved(
   whole: Bill,
@@ -69,13 +55,6 @@ proof fn all_stay_saved(
     and keeps_text(later, file)
     and more_runs.starts_with(runs)
   claim are_saved(whole, body, notes, later, more_runs)
-
-  stays_saved(whole.body, body, file, runs, later, more_runs)
-  prove every row in 0..notes.size {
-    is_saved(whole.footnotes[row], notes[row], later, more_runs)
-  } by {
-    stays_saved(whole.footnotes[row], notes[row], file, runs, later, more_runs)
-  }
 }
 
 // The places have the bytes that the text had already, and the new ones in start..end. The runs
@@ -152,10 +131,6 @@ proof fn one_more_footnote(
     and is_joined_from(more, places)
     and footnote.piece_count == more.size
   claim has_pieces(pieces + more, footnotes + [footnote], body, notes + [places])
-
-  all = body + notes.flat_map(each => each)
-  prove is_joined_from(pieces + more, all + places)
-  prove body + (notes + [places]).flat_map(each => each) == all + places
 }
 
 // Each footnote is attached to its own reference.
@@ -184,9 +159,7 @@ proof fn stored_once(whole: Bill, file: [u8], size: Int, pieces: [Piece]) {
   claim span.are_apart(piece_table.spans_of(pieces))
   claim every piece in pieces { 32 <= piece.span.start and piece.span.end <= size }
 
-  prove every at: u32 { 32 <= at < file.size or whole.count_stored_at(at) == 0 } by {
-    prove every text in whole.footnotes { 32 <= at < file.size or count_stored_at(text, at) == 0 }
-  }
+  prove every at: u32 { 32 <= at < file.size or whole.count_stored_at(at) == 0 }
 
   prove every piece in pieces {
     depth(piece_table.spans_of(pieces), piece.span.start) >= 1
@@ -299,7 +272,6 @@ proof fn same_bill(
     }
   }
 
-  prove every row, places in notes { found.gives_text(file, places, recovered.footnotes[row]) }
   prove every row in 0..notes.size {
     bill.reads_alike(recovered.footnotes[row], whole.footnotes[row])
   } by {
@@ -332,9 +304,6 @@ proof fn places_are_read(
 
   pieces = piece_table.pieces_of(found.pieces)
   size = pieces.size - count_pieces(found.footnotes)
-  prove every i, place in body { piece_table.is_place(file, place) } by {
-    piece_table.letter_has_a_place(file, place, letter_of(whole.body[i].glyph))
-  }
 
   prove every row, places in notes { places.all(place => piece_table.is_place(file, place)) } by {
     prove every i, place in places { piece_table.is_place(file, place) } by {
@@ -343,13 +312,10 @@ proof fn places_are_read(
   }
 
   prove (body + notes.flat_map(places => places)).all(place => piece_table.is_place(file, place))
-  prove found.first_piece(0) == size
-    and piece_table.pieces_of(found.pieces[..size]) == pieces[..size]
   prove every row, places in notes { found.footnote_places(file, row) == places } by {
     first = size + count_pieces(found.footnotes[..row])
     end = first + found.footnotes[row].piece_count
     prove found.first_piece(row) == first and found.first_piece(row + 1) == end
-    prove piece_table.pieces_of(found.pieces[first..end]) == pieces[first..end]
   }
 }
 
