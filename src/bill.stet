@@ -34,6 +34,8 @@ pub spec fn letter_of(glyph: Glyph) -> Char {
 pub data Character { glyph: Glyph, format: Format = :plain, stored: Piece? = none }
 
 pub fn count_references(text: [Character]) -> Size {
+  claim result == text.size - text.count(character => character.glyph is :letter(_))
+
   text.count(character => character.glyph is :reference)
 }
 

@@ -7,7 +7,11 @@ pub fn Span.of(start: u32, end: u32) -> Span? {
   if start < end { Span { start, end } } else { none }
 }
 
-pub fn Span.contains(self, inner: Span) -> Bool { @start <= inner.start and inner.end <= @end }
+pub fn Span.contains(self, inner: Span) -> Bool {
+  claim result == (@has(inner.start) and @has(inner.end - 1))
+
+  @start <= inner.start and inner.end <= @end
+}
 
 pub fn Span.overlaps(self, other: Span) -> Bool { @start < other.end and other.start < @end }
 
