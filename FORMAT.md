@@ -23,12 +23,15 @@ after the last byte, and checksums are CRC-32.
 | A checksum of its text | 4 |
 
 Pieces are in reading order: the body's, and then each footnote's in the footnote table's order. A
-piece holds whole characters, lies between the header and the tables, and overlaps no other.
+piece holds one or more whole characters, lies between the header and the tables, and overlaps no
+other.
 
 | Footnote | Bytes |
 |-|-|
 | The position of its reference, a U+0002 in the body | 4 |
 | How many pieces its text has | 4 |
+
+No two footnotes have the same reference.
 
 | Formatting record | Bytes |
 |-|-|
@@ -36,6 +39,7 @@ piece holds whole characters, lies between the header and the tables, and overla
 | 0 plain, 1 struck, 2 underlined, 3 both | 1 |
 | A checksum of the record's own position (as 8 bytes) and the fields above | 4 |
 
-A record may cross pieces and cover deleted text. It's believed if it's whole, its checksum is right
-and it overlaps no other such record. A character is uncertain unless one believed record covers all
-of its bytes.
+The table has as many records as the header counts, unless the file ends first. A record may cross
+pieces and cover deleted text. It's believed if it's whole, its checksum is right, its start is
+before its end, its format is one of those four and it overlaps no other such record. A character is
+uncertain unless one believed record covers all of its bytes.
