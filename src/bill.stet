@@ -128,6 +128,29 @@ pub fn Bill.splice(edit self, start: Size, end: Size, inserted: Bill) {
   footnotes_end = footnotes_start + count_references(@body[start..end])
   @body = @body[..start] + inserted.body + @body[end..]
   @footnotes = @footnotes[..footnotes_start] + inserted.footnotes + @footnotes[footnotes_end..]
+
+  // Where each character's footnote has moved to. The proof is slow without these steps.
+  prove every i in 0..start {
+    @body[..i] == (old @body)[..i] and @footnote_at(i) == (old self).footnote_at(i)
+  }
+
+  prove every i in 0..inserted.body.size {
+    count_references(@body[..start + i]) == footnotes_start + count_references(inserted.body[..i])
+  } by {
+    prove @body[..start + i] == (old @body)[..start] + inserted.body[..i]
+  }
+
+  prove every i in 0..inserted.body.size { @footnote_at(start + i) == inserted.footnote_at(i) }
+  spec shift = start + inserted.body.size - end
+  prove every i in end..old @body.size {
+    count_references(@body[..i + shift])
+      == footnotes_start
+        + inserted.footnotes.size
+        + count_references((old @body)[..i])
+        - footnotes_end
+  } by {
+    prove @body[..i + shift] == (old @body)[..start] + inserted.body + (old @body)[end..i]
+  }
 }
 
 pub fn Bill.set_format(edit self, index: Size, format: Format) {

@@ -272,6 +272,8 @@ proof fn same_bill(
     }
   }
 
+  // The proof is slow without this step.
+  prove every row, places in notes { found.gives_text(file, places, recovered.footnotes[row]) }
   prove every row in 0..notes.size {
     bill.reads_alike(recovered.footnotes[row], whole.footnotes[row])
   } by {
@@ -283,7 +285,19 @@ proof fn same_bill(
       notes[row],
       characters,
     )
+    same_glyphs(recovered.footnotes[row], whole.footnotes[row])
   }
+}
+
+// A reference is stored as a letter, so only text with no references is settled by its letters.
+proof fn same_glyphs(a: [Character], b: [Character]) {
+  require a.size == b.size and every i in 0..a.size {
+    letter_of(a[i].glyph) == letter_of(b[i].glyph) and a[i].format == b[i].format
+  }
+
+  require a.count(each => each.glyph is :reference) == 0
+    and b.count(each => each.glyph is :reference) == 0
+  claim bill.reads_alike(a, b)
 }
 
 proof fn places_are_read(
