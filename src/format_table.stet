@@ -211,11 +211,8 @@ pub proof fn changed_byte_spoils_record(record: [u8], position: Size, at: Int, b
   require 0 <= at < record.size and byte != record[at]
   claim run_in(record.with_item_at(at, byte), position) is none
 
-  changed = record.with_item_at(at, byte)
   summed = u64(position).le_bytes() + record[..9]
   if at < 9 {
-    prove u64(position).le_bytes() + changed[..9] == summed.with_item_at(8 + at, byte)
-
     // The proof doesn't need this step, but it's the reason: a CRC-32 shows any one changed byte.
     crc.crc32_shows_change(0, summed, 8 + at, byte)
   }

@@ -147,7 +147,6 @@ fn read_footnote_texts(
     invariant end == tables.layout().first_piece(row) and 0 <= end <= tables.pieces.size
     invariant can_read_rows(file, tables.layout(), row)
     invariant has_rows(texts, file, tables.layout(), row)
-    invariant are_stored_in(texts, file, tables.pieces[end..])
 
     first = end - footnote.piece_count
     proof one_more_row(file, tables.layout(), row)

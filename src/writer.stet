@@ -53,9 +53,7 @@ pub fn fast_save(take file: List<u8>, bill: Bill) -> List<u8> {
     invariant has_each_byte(pieces, runs, bill, notes.size, old file.size, file.size)
 
     if character.glyph is not :reference { continue }
-    spec (earlier_file, earlier_runs) = (file, runs)
     places = store(edit file, edit runs, bill.footnotes[footnotes.size])
-    proof all_stay_saved(bill, body, notes, earlier_file, earlier_runs, file, runs)
     footnote_pieces = piece_table.joined(places)
     footnote = Footnote {
       reference: body[index].span.start,

@@ -30,11 +30,6 @@ spec fn has_rows(texts: Map<u32, List<Character>>, file: [u8], found: Layout, ro
     }
 }
 
-proof fn has_text_in_parts(file: [u8], records: [piece_table.Record], at: Int) {
-  require 0 <= at <= records.size
-  claim has_text(file, records) == (has_text(file, records[..at]) and has_text(file, records[at..]))
-}
-
 proof fn one_more_row(file: [u8], found: Layout, row: Int) {
   require 0 <= row < found.footnotes.size and can_read_rows(file, found, row + 1)
   claim found.first_piece(row) == found.first_piece(row + 1) - found.footnotes[row].piece_count
@@ -46,11 +41,6 @@ proof fn one_more_row(file: [u8], found: Layout, row: Int) {
       })
 
   claim if can_read_rows(file, found, 0) { can_read_rows(file, found, row) }
-
-  first = found.first_piece(row)
-  if first >= 0 {
-    has_text_in_parts(file, found.pieces[first..], found.first_piece(row + 1) - first)
-  }
 }
 
 // The position by which a footnote could be attached to this character.

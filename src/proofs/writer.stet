@@ -259,7 +259,6 @@ proof fn same_bill(
     (recovered.body[i].glyph is :reference) == (whole.body[i].glyph is :reference)
   }
 
-  prove bill.reads_alike(recovered.body, whole.body)
   prove every i in 0..=body.size {
     count_references(recovered.body[..i]) == count_references(whole.body[..i])
   }
@@ -316,9 +315,6 @@ proof fn places_are_read(
   claim found.body_places(file) == body
   claim every row, places in notes { found.footnote_places(file, row) == places }
 
-  pieces = piece_table.pieces_of(found.pieces)
-  size = pieces.size - count_pieces(found.footnotes)
-
   prove every row, places in notes { places.all(place => piece_table.is_place(file, place)) } by {
     prove every i, place in places { piece_table.is_place(file, place) } by {
       piece_table.letter_has_a_place(file, place, letter_of(whole.footnotes[row][i].glyph))
@@ -326,11 +322,7 @@ proof fn places_are_read(
   }
 
   prove (body + notes.flat_map(places => places)).all(place => piece_table.is_place(file, place))
-  prove every row, places in notes { found.footnote_places(file, row) == places } by {
-    first = size + count_pieces(found.footnotes[..row])
-    end = first + found.footnotes[row].piece_count
-    prove found.first_piece(row) == first and found.first_piece(row + 1) == end
-  }
+  prove every row, places in notes { found.footnote_places(file, row) == places }
 }
 
 proof fn same_letters(
