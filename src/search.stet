@@ -1,4 +1,5 @@
 // Finds the passage that an edit is about.
+import cost
 import ./bill { Character }
 import ./markup { Symbol }
 
@@ -61,6 +62,9 @@ pub fn find(text: [Character], target: Target) -> Passage {
   } else {
     fails
   }
+
+  // No text or phrase makes the work grow faster than they do.
+  claim cost.steps() <= 30 * (text.size + target.phrase.size + 1)
 
   symbols = symbols_of(text)
   size = target.phrase.size
