@@ -2,6 +2,7 @@
 import cost
 import ./bill { Character }
 import ./markup { Symbol }
+import ./matching
 
 pub type Ordinal = Int where it >= 1, "has to be 1 or more"
 
@@ -67,24 +68,18 @@ pub fn find(text: [Character], target: Target) -> Passage {
   claim cost.steps() <= 30 * (text.size + target.phrase.size + 1)
 
   symbols = symbols_of(text)
-  size = target.phrase.size
-  var occurrences: Size = 0, found: Passage? = none
-  for start in 0..symbols.size - size + 1 {
-    invariant occurrences == starts_below(text, target.phrase, start).size
-    invariant if starts_below(text, target.phrase, start).get((target.nth else 1) - 1) is some(at) {
-      found is some(passage) and passage.start == at and passage.end == at + size
-    } else {
-      found is none
-    }
-
-    prove (symbols[start..start + size] == target.phrase) == occurs_at(text, target.phrase, start)
-    if symbols[start..start + size] != target.phrase { continue }
-    occurrences += 1
-    if occurrences == (target.nth else 1) { found = Passage { start, end: start + size } }
+  starts = matching.occurrences(symbols, target.phrase)
+  prove every start in 0..text.size - target.phrase.size + 1 {
+    matching.agrees(symbols, target.phrase, start, target.phrase.size)
+      == occurs_at(text, target.phrase, start)
   }
 
-  if found is some(passage) and (occurrences == 1 or target.nth is not none) { return passage }
-  fail NoSingleMatch { occurrences, nth: target.nth }
+  if starts.get((target.nth else 1) - 1) is some(start)
+      and (starts.size == 1 or target.nth is not none) {
+    return Passage { start, end: start + target.phrase.size }
+  }
+
+  fail NoSingleMatch { occurrences: starts.size, nth: target.nth }
 }
 
 fn symbols_of(text: [Character]) -> List<Symbol> {
