@@ -1,22 +1,7 @@
-import ./bill { Format }
-import ./encoding { Encoding }
 import ./markup { parse_bill }
 import ./printing { marked_text }
+import ./samples { file_of, piece, run }
 import ./writer
-
-fn piece(start: u32, end: u32, stored_as: Encoding = :one_byte) -> Piece {
-  Piece { span: Span { start, end }, encoding: stored_as }
-}
-
-fn run(start: u32, end: u32, format: Format) -> Run { Run { span: Span { start, end }, format } }
-
-// Makes a file whose text starts at 32, with any tables at all and the right checksums.
-fn file_of(text: [u8], pieces: [Piece], footnotes: [Footnote] = [], runs: [Run] = []) -> List<u8> {
-  var file = List.filled(header.size, u8(0))
-  file.extend(text)
-  writer.append_tables(edit file, pieces, footnotes, runs)
-  file
-}
 
 fn shown(file: [u8]) -> Text {
   marked_text(read_bill(file) catch e { return "{e}" })

@@ -1,0 +1,30 @@
+// Builds files by hand, for tests of tables that this program would never save.
+import ./bill { Format }
+import ./encoding { Encoding }
+import ./footnote_table { Footnote }
+import ./format_table { Run }
+import ./header
+import ./piece_table { Piece }
+import ./span { Span }
+import ./writer
+
+pub fn piece(start: u32, end: u32, stored_as: Encoding = :one_byte) -> Piece {
+  Piece { span: Span { start, end }, encoding: stored_as }
+}
+
+pub fn run(start: u32, end: u32, format: Format) -> Run {
+  Run { span: Span { start, end }, format }
+}
+
+// Makes a file whose text starts at 32, with any tables at all and the right checksums.
+pub fn file_of(
+  text: [u8],
+  pieces: [Piece],
+  footnotes: [Footnote] = [],
+  runs: [Run] = [],
+) -> List<u8> {
+  var file = List.filled(header.size, u8(0))
+  file.extend(text)
+  writer.append_tables(edit file, pieces, footnotes, runs)
+  file
+}
