@@ -1,3 +1,5 @@
+import ./bill { Format }
+import ./encoding { Encoding }
 import ./footnote_table { Footnote }
 import ./markup { parse_bill }
 import ./samples { file_of, piece, run }
@@ -44,4 +46,48 @@ test "the listing says why a file with the right checksums can't be read" {
   stray_footnote = file_of("abc", [piece(32, 35)], [Footnote { reference: 32, piece_count: 0 }])
   expect listing(stray_footnote).lines().last()
     == "Unreadable: the footnote table doesn't match the text"
+}
+
+type Position = u32 where 32 <= it < 48
+type Width = u32 where 1 <= it <= 4
+data Drawn { start: Position, width: Width, format: Format }
+
+// A file of twenty characters, whose records may overlap or leave gaps.
+fn file_with(records: [Drawn]) -> List<u8> {
+  runs = records.map(record => run(record.start, record.start + record.width, record.format))
+  file_of("x".repeat(20), [piece(32, 52)], runs: runs)
+}
+
+test "the records listed without a remark give just the formats that are read" (
+  records: List<Drawn>,
+) {
+  file = file_with(records)
+  lines = listing(file)
+  var listed = List.filled(20, Format.uncertain)
+  for record in records {
+    end = record.start + record.width
+    if lines.contains(": bytes {record.start}..{end}, {record.format.label}\n") {
+      listed[record.start - 32..end - 32].fill(record.format)
+    }
+  }
+
+  expect listed == reader.read_bill(file).body.map(character => character.format)
+}
+
+test "a file is listed as unreadable just when it's refused" (
+  text: List<(Bool, Encoding)>,
+  references: List<(Position, Bool)>,
+) {
+  // Each piece has two bytes: a reference's letter, or half of a surrogate pair.
+  bytes =
+    text.flat_map(((is_half, _)) => if is_half { [u8(0), 0xd8].list() } else { [u8(2), 0].list() })
+  pieces = List.filled_by(text.size, i => piece(u32(32 + 2 * i), u32(34 + 2 * i), text[i].1))
+  footnotes =
+    references.map(((reference, has_text)) => Footnote { reference, piece_count: u32(has_text) })
+  file = file_of(bytes, pieces, footnotes)
+  if listing(file).contains("Unreadable") {
+    expect reader.read_bill(file) fails _
+  } else {
+    _ = reader.read_bill(file)
+  }
 }
