@@ -1,5 +1,5 @@
 // Shows a file's tables, and damages them to make samples.
-import ./format_table
+import ./format_table { FormatTable, Run }
 import ./reader
 import ./search { Ordinal }
 import ./span { Span }
@@ -19,9 +19,11 @@ pub fn listing(file: [u8]) -> Text {
   }
 
   out.add("Formatting records\n")
+  formats = tables.formats()
   for index, record in tables.runs {
     description = if record is some(run) {
-      "{byte_range(run.span)}, {run.format.label}"
+      note = if is_disputed(run, formats) { ", but overlaps another" } else { "" }
+      "{byte_range(run.span)}, {run.format.label}{note}"
     } else {
       "damaged"
     }
@@ -30,8 +32,12 @@ pub fn listing(file: [u8]) -> Text {
   }
 
   if tables.lost_runs > 0 { out.add("  and {tables.lost_runs} cut off\n") }
+  _ = reader.read_bill(file) catch e { out.add("Unreadable: {e}\n") }
   out
 }
+
+// An intact record gives its bytes their format, unless another overlaps it.
+fn is_disputed(run: Run, formats: FormatTable) -> Bool { formats.format_at(run.span) is :uncertain }
 
 fn byte_range(span: Span) -> Text { "bytes {span.start}..{span.end}" }
 

@@ -21,6 +21,7 @@ test "the listing has each table, and says what's damaged" {
     "  3: bytes 35..36, plain",
     "  4: bytes 36..38, underlined",
     "  and 1 cut off",
+    "Unreadable: the text in bytes 38..39 is damaged",
   ]
 }
 

@@ -36,6 +36,8 @@ pub data Tables {
   lost_runs: Int,
 }
 
+pub fn Tables.formats(self) -> FormatTable { FormatTable(@runs.filter_map(run => run)) }
+
 pub fn read_tables(file: [u8]) -> Tables {
   claim if layout_of(file) is some(found) {
     succeeds
@@ -114,7 +116,7 @@ pub fn read_bill(file: [u8]) -> Bill {
   claim if succeeds { result.is_stored_in(file) }
 
   tables = read_tables(file)
-  formats = FormatTable(tables.runs.filter_map(run => run))
+  formats = tables.formats()
   proof layout.pieces_are_sound(file, tables.layout())
   (unattached, body_size) = read_footnote_texts(file, tables, formats)
   body = read_text(file, tables.pieces[..body_size], formats)
