@@ -92,3 +92,7 @@ test "a file is listed as unreadable just when it's refused" (
     _ = reader.read_bill(file)
   }
 }
+
+test "a disputed record isn't spoiled, since its rival would then be believed" {
+  expect damaged(disputed_file(), each(2, 3)) fails _
+}
