@@ -96,3 +96,21 @@ test "a file is listed as unreadable just when it's refused" (
 test "a disputed record isn't spoiled, since its rival would then be believed" {
   expect damaged(disputed_file(), each(2, 3)) fails _
 }
+
+test "damage makes its record's passage uncertain, and changes nothing else" (
+  records: List<Drawn>,
+) {
+  file = file_with(records)
+  was = reader.read_bill(file).body
+  for index, record in records.filter(each => each.format is not :uncertain) {
+    start = Int(record.start) - 32
+    worn = damaged(file, index + 1) catch _ {
+      expect was[start].format is :uncertain
+      continue
+    }
+
+    var expected = copy was
+    for edit character in expected[start..start + record.width] { character.format = :uncertain }
+    expect reader.read_bill(worn).body == expected
+  }
+}
