@@ -41,16 +41,22 @@ fn is_disputed(run: Run, formats: FormatTable) -> Bool { formats.format_at(run.s
 
 fn byte_range(span: Span) -> Text { "bytes {span.start}..{span.end}" }
 
-pub data NoRecord { number: Ordinal }
+pub type Refusal = no_record(Ordinal) | disputed(Ordinal)
 
-NoRecord is Shown {
-  fn text(self) -> LogLine { "there's no formatting record {@number}" }
+Refusal is Shown {
+  fn text(self) -> LogLine {
+    match self {
+      :no_record(number) => "there's no formatting record {number}"
+      :disputed(number) => "record {number} overlaps another, which might be believed without it"
+    }
+  }
 }
 
 // Zeroes a formatting record, numbered as in the listing.
 pub fn damaged(take file: List<u8>, number: Ordinal) -> List<u8> {
   tables = reader.read_tables(file)
-  if number > tables.runs.size { fail NoRecord { number } }
+  record = tables.runs.get(number - 1) else fail Refusal.no_record(number)
+  if record is some(run) and is_disputed(run, tables.formats()) { fail Refusal.disputed(number) }
   start = tables.runs_start + (number - 1) * format_table.record_size
   file[start..start + format_table.record_size].fill(0)
   file

@@ -94,7 +94,7 @@ test "a file is listed as unreadable just when it's refused" (
 }
 
 test "a disputed record isn't spoiled, since its rival would then be believed" {
-  expect damaged(disputed_file(), each(2, 3)) fails _
+  expect damaged(disputed_file(), each(2, 3)) fails Refusal.disputed(_)
 }
 
 test "damage makes its record's passage uncertain, and changes nothing else" (

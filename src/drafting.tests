@@ -220,7 +220,7 @@ fn Session.damage(edit self, kind: Damage, choice: u8) {
   // A record that a lost one contradicted would be believed from now on, so it goes too.
   for index, record in tables.runs {
     if index != first and record is some(run) and lost.any(bytes => bytes.overlaps(run.span)) {
-      @file = anatomy.damaged(@file, index + 1)
+      @file[tables.runs_start + index * 13..][..13].fill(0)
     }
   }
 
