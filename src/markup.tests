@@ -57,3 +57,8 @@ test "printed text reads back as the same characters" (text: List<(Awkward, Form
 expect parse_phrase(`a[^12]\[`) == [:letter('a'), :reference(12), :letter('[')]
 expect parse_phrase("a [-b-]") fails scan.ParseError { column: 3, .. }
 expect parse_phrase("") fails scan.ParseError { message: "a phrase can't be empty", .. }
+
+test "a bill's own first character isn't taken for a byte-order mark" {
+  bill = parse_bill(`\u{feff}a\n`)
+  expect parse_source(marked_text(bill)) == bill
+}
