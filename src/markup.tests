@@ -62,3 +62,14 @@ test "a bill's own first character isn't taken for a byte-order mark" {
   bill = parse_bill(`\u{feff}a\n`)
   expect parse_source(marked_text(bill)) == bill
 }
+
+test "every character, as it's printed, reads back as a source and as a phrase" {
+  set_time_limit(120s)
+  for code in u32(0)..=0x10ffff {
+    letter = Char.of(code) else continue
+    bill = Bill([Character { glyph: :letter(letter) }, Character { glyph: :letter('\n') }], [])
+    printed = marked_text(bill)
+    expect parse_source(printed) == bill
+    expect parse_phrase(printed) == [:letter(letter), :letter('\n')]
+  }
+}
