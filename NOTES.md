@@ -31,7 +31,8 @@
 - A footnote can't have a footnote.
 - Typed text is UTF-8. CR LF is read as a line end, and a source's byte-order mark is dropped.
 - Printed text ends with a line end. Its brackets, braces and backslashes are escaped, and so are
-  control characters other than tabs and line ends.
+  U+FEFF, marks that change the text's direction, and control characters other than tabs and line
+  ends.
 - A file that's cut short inside its formatting table is read, and the lost part is uncertain.
 - `damage` refuses a record that overlaps another, since the other might then be believed.
 - The format's positions have 32 bits, so a save whose text would pass 4 GiB is refused.

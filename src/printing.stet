@@ -57,11 +57,16 @@ fn add_passages(edit out: Text, text: [Character]) {
 fn add_letter(edit out: Text, letter: Char) {
   if letter is '[' | ']' | '{' | '}' | '\\' {
     out.add("\\{letter}")
-  } else if letter.is_unsafe_to_print() and letter is not '\n' | '\t' {
+  } else if needs_code(letter) {
     out.add("\\u\{{Int(letter).hex(4)}}")
   } else {
     out.push_char(letter)
   }
+}
+
+// A bare U+FEFF could be taken for a byte-order mark, and dropped.
+fn needs_code(letter: Char) -> Bool {
+  letter == '\u{feff}' or (letter.is_unsafe_to_print() and letter is not '\n' | '\t')
 }
 
 fn end_line(edit out: Text) {
