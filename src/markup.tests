@@ -73,3 +73,5 @@ test "every character, as it's printed, reads back as a source and as a phrase" 
     expect parse_phrase(printed) == [:letter(letter), :letter('\n')]
   }
 }
+
+expect reprinted("[?a[?b?]?]") == "1:4 this passage is already uncertain"
