@@ -75,3 +75,14 @@ test "every character, as it's printed, reads back as a source and as a phrase" 
 }
 
 expect reprinted("[?a[?b?]?]") == "1:4 this passage is already uncertain"
+
+test "a refusal to nest two marks names only the marks that were typed" {
+  (outer, inner) = (each(Mark.all), each(Mark.all))
+  answer = reprinted("{outer.opening}{inner.opening}a{inner.closing}{outer.closing}")
+  if answer.contains("struck") {
+    expect [outer, inner].any(mark => mark is :strikeout | :underline)
+  }
+
+  if answer.contains("uncertain") { expect [outer, inner].has(:uncertain) }
+  if answer.contains("a footnote") { expect [outer, inner].has(:footnote) }
+}
