@@ -58,6 +58,10 @@ pub fn parse_bill(source: Str) -> Bill {
           footnote = some([])
         }
 
+        if mark is :uncertain and format is :uncertain {
+          fail input.error_at(offset, "this passage is already uncertain")
+        }
+
         open_marks.push(OpenMark { mark, offset, outer: format })
         format = format_inside(mark, format)
           else fail input.error_at(offset, "an uncertain passage can't be struck or underlined")
