@@ -60,6 +60,20 @@ table Outcome | exit_code: u8 {
   uncertain   | 3
 }
 
+// Only an edit changes a file that's already there, and then just the file that it names.
+claim never uses files except [io.read, io.save_new, io.update]
+
+claim before io.update(path, _, _, _) {
+  any cli.read<Command>(_, _, _, _, _) returned command {
+    command is :insert(file, ..)
+        | :delete(file, ..)
+        | :strike(file, ..)
+        | :underline(file, ..)
+        | :plain(file, ..)
+      and path == file.path()
+  }
+}
+
 fn main() -> u8 {
   command = cli.read<Command>("oldbill") catch e { return cli.report(e) }
   outcome = run(command) catch e { report(:refused, "{e}") }
@@ -67,18 +81,6 @@ fn main() -> u8 {
 }
 
 fn run(command: Command) -> Outcome {
-  // Only an edit changes a file that's already there.
-  claim never uses files except [io.read, io.save_new, io.update]
-  claim if command is :create(..)
-      | :show(_)
-      | :before(_)
-      | :after(_)
-      | :clean(..)
-      | :inspect(_)
-      | :damage(..) {
-    io.update never called
-  }
-
   match command {
     :create(file, source) => create(file.path(), source?.path())
     :show(file) => print_bill(load(file.path()))
