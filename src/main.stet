@@ -122,10 +122,22 @@ fn save_edit(file: Path, change: Edit, footnote: Ordinal?) -> Outcome {
 
   io.update(file, contents => {
     saved = contents else fail io.error(file, :missing)
-    writer.fast_save(saved, edits.edited(reader.read_bill(saved), change, footnote))
+    with_edit(saved, change, footnote)
   })
 
   :done
+}
+
+fn with_edit(saved: [u8], change: Edit, footnote: Ordinal?) -> List<u8> {
+  proved require change.is_typed()
+
+  // An edit loses nothing that the file held, and the file then reads as the edited bill.
+  claim if succeeds { result[32..].starts_with(saved[32..]) }
+  claim if succeeds and reader.read_bill(result) returns now {
+    now.reads_like(edits.edited(reader.read_bill(saved), change, footnote))
+  }
+
+  writer.fast_save(saved, edits.edited(reader.read_bill(saved), change, footnote))
 }
 
 fn create(file: Path, source: Path?) -> Outcome {
@@ -135,6 +147,19 @@ fn create(file: Path, source: Path?) -> Outcome {
 }
 
 fn clean(file: Path, out: Path) -> Outcome {
+  // Nothing but the clean file is written, so no deleted word can be.
+  claim before io.save_new(path, saved, _) {
+    path == out and any io.read(from, _) returned contents {
+      from == file and saved == writer.clean_file(reader.read_bill(contents))
+    }
+  }
+
+  claim if succeeds {
+    io.save_new returned _ and any io.read(from, _) returned contents {
+      from == file and is_outcome_for(result, reader.read_bill(contents))
+    }
+  }
+
   recovered = load(file)
   io.save_new(out, writer.clean_file(recovered))
   report_uncertainty(recovered)
@@ -154,11 +179,22 @@ fn damage(file: Path, record: Ordinal, out: Path) -> Outcome {
 fn load(file: Path) -> Bill { reader.read_bill(io.read(file)) }
 
 fn print_bill(bill: Bill) -> Outcome {
+  claim if succeeds { is_outcome_for(result, bill) }
+
   io.with_stdout(print => print(printing.marked_text(bill)))
   report_uncertainty(bill)
 }
 
+// Even one uncertain character keeps a command from passing as a plain success.
+spec fn is_outcome_for(outcome: Outcome, bill: Bill) -> Bool {
+  has_doubt = bill.body.any(each => each.format is :uncertain)
+    or bill.footnotes.any(footnote => footnote.any(each => each.format is :uncertain))
+  outcome == if has_doubt { :uncertain } else { :done }
+}
+
 fn report_uncertainty(bill: Bill) -> Outcome {
+  claim is_outcome_for(result, bill)
+
   count = bill.count_uncertain()
   if count == 0 { return :done }
   report(:uncertain, "the formatting of {count.with_noun("character", "characters")} is uncertain")
