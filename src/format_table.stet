@@ -29,6 +29,7 @@ pub fn runs_to_save(take characters: List<Run>) -> List<Run> {
   }
 
   claim every run in result { run.format is not :uncertain }
+  claim result.size <= old characters.size
 
   // Each character reads back with its own format, and so an uncertain one stays uncertain.
   claim if are_apart(spans_of(old characters)) {
@@ -63,6 +64,7 @@ spec fn is_covered(part: Run, runs: [Run]) -> Bool {
 }
 
 fn joined(parts: [Run]) -> List<Run> {
+  claim result.size <= parts.size
   claim every part in parts { is_covered(part, result) }
   claim every run in result {
     any part in parts { part.format == run.format }

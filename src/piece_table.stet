@@ -68,7 +68,7 @@ pub spec fn is_place(file: [u8], piece: Piece) -> Bool {
 
 // Joins each piece to the one before it, where it carries on from there in the same encoding.
 pub fn joined(parts: [Piece]) -> List<Piece> {
-  claim is_joined_from(result, parts)
+  claim is_joined_from(result, parts) and result.size <= parts.size
   claim every at: u32 { depth(spans_of(result), at) == depth(spans_of(parts), at) }
 
   var pieces = List<Piece>()

@@ -19,9 +19,15 @@ TooLarge is Shown {
   fn text(self) -> LogLine { "the format can't hold more than 4 GiB" }
 }
 
+// The bill's text would fit after `size` bytes even if it were all new, at four bytes a character.
+pub spec fn has_room(size: Int, bill: Bill) -> Bool {
+  size + 4 * (bill.body.size + bill.footnotes.sum(footnote => footnote.size)) < 1 << 32
+}
+
 // Returns a file that has this bill and no history.
 pub fn clean_file(bill: Bill) -> List<u8> {
   claim if succeeds { reader.read_bill(result).reads_like(bill) }
+  claim if has_room(32, bill) { succeeds }
 
   fast_save(List.filled(header.size, u8(0)), bill.retyped())
 }
@@ -41,6 +47,7 @@ pub fn fast_save(take file: List<u8>, bill: Bill) -> List<u8> {
   proved require bill.is_stored_in(file)
   claim if succeeds { result[header.size..].starts_with((old file)[header.size..]) }
   claim if succeeds { reader.read_bill(result).reads_like(bill) }
+  claim if has_room(old file.size, bill) { succeeds }
 
   var runs = List<Run>(), footnotes = List<Footnote>()
   body = store(edit file, edit runs, bill.body)
@@ -51,6 +58,9 @@ pub fn fast_save(take file: List<u8>, bill: Bill) -> List<u8> {
     invariant has_pieces(pieces, footnotes, body, notes)
     invariant keeps_text(file, old file) and are_saved(bill, body, notes, file, runs)
     invariant has_each_byte(pieces, runs, bill, notes.size, old file.size, file.size)
+    invariant runs.size
+      == bill.body.size + bill.footnotes[..notes.size].sum(footnote => footnote.size)
+    invariant pieces.size <= runs.size and file.size <= old file.size + 4 * runs.size
 
     if character.glyph is not :reference { continue }
     places = store(edit file, edit runs, bill.footnotes[footnotes.size])
@@ -80,7 +90,11 @@ pub fn fast_save(take file: List<u8>, bill: Bill) -> List<u8> {
 fn store(edit file: List<u8>, edit runs: List<Run>, text: [Character]) -> List<Piece> {
   proved require file.size >= 32 and bill.text_is_in(text, file)
   claim file.starts_with(old file) and runs.starts_with(old runs)
-  claim if succeeds { result.size == text.size }
+  claim if succeeds {
+    result.size == text.size and runs.size == old runs.size + text.size
+  }
+
+  claim file.size <= old file.size + 4 * text.size and (succeeds or file.size >= 1 << 32)
   claim if succeeds {
     is_saved(text, result, file, runs)
       and adds_bytes(result, text, old file.size, file.size, old runs, runs)
@@ -123,6 +137,7 @@ fn stored_letter(character: Character) -> Char {
 
 fn append_character(edit file: List<u8>, character: Character, chosen: Encoding) -> Piece {
   claim file.starts_with(old file)
+  claim file.size <= old file.size + 4 and succeeds == (file.size < 1 << 32)
   claim if succeeds {
     result.span.start == old file.size
       and result.span.end == file.size
@@ -143,6 +158,8 @@ fn append_character(edit file: List<u8>, character: Character, chosen: Encoding)
 pub fn append_tables(edit file: List<u8>, pieces: [Piece], footnotes: [Footnote], runs: [Run]) {
   require file.size >= header.size
   claim file.size >= old file.size and file[32..].starts_with((old file)[32..])
+  claim succeeds
+    == [old file.size, pieces.size, footnotes.size, runs.size].all(size => size < 1 << 32)
   claim if succeeds and can_be_tables(pieces, runs, old file.size) {
     has_tables(file, pieces, footnotes, runs)
   }
