@@ -6,7 +6,16 @@
   before amendment nor the wording after it.
 - **Damage outside the formatting table.** The spec only covers that table. A file whose header,
   piece table, footnote table or live text is damaged is refused, since the words themselves would
-  be a guess.
+  be a guess. So one bad byte of text loses the whole bill. The alternative is to print the other
+  pieces, with a mark for the one that's lost.
+- **A record that's damaged after it was contradicted.** If two records overlap, neither is
+  believed. If the disk then spoils or cuts off one, the other is, and its passage is no longer
+  marked, against rule 5. Nothing shows what a lost record covered, and only another program writes
+  such a pair. The alternative is to warn and exit with 3 for any damaged record, even one that
+  covered only deleted text.
+- **Who may read a copy.** `clean` and `damage` give OUT the usual permissions of a new file, even
+  if FILE is private, and `damage` copies the deleted words too. The alternative is to give it
+  FILE's.
 
 ## Rules that must always hold
 1. The bill reads in its true order, whatever order its pieces were saved in.
@@ -29,6 +38,7 @@
 - An uncertain passage can't be struck or underlined until `plain` has reset it.
 - A phrase is matched exactly, and occurrences that overlap count separately.
 - A footnote can't have a footnote.
+- An edit follows a symbolic link, but another hard link to the file keeps the old bill.
 - Typed text is UTF-8. CR LF is read as a line end, and a source's byte-order mark is dropped.
 - Printed text ends with a line end. Its brackets, braces and backslashes are escaped, and so are
   U+FEFF, marks that change the text's direction, and control characters other than tabs and line
