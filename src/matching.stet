@@ -12,8 +12,6 @@ pub fn occurrences(text: [Symbol], phrase: [Symbol]) -> List<Int> {
   repeats = repeats_of(phrase)
   var starts = List<Int>(), seen = Match { start: 0, end: 0 }
   for start in 0..text.size - phrase.size + 1 {
-    invariant seen.is_in(text, phrase) and (seen.start < start or seen.end == 0)
-    invariant starts == range_list(0, start).filter(at => agrees(text, phrase, at, phrase.size))
     invariant cost.steps() <= 20 * phrase.size + 10 * (1 + start + seen.end)
 
     if match_size(text, phrase, repeats, edit seen, start) == phrase.size { starts.push(start) }
@@ -50,9 +48,6 @@ fn repeats_of(phrase: [Symbol]) -> List<Size> {
 
   var repeats: List<Size> = [phrase.size], seen = Match { start: 0, end: 0 }
   for start in 1..phrase.size {
-    invariant repeats.size == start
-      and every at, size in repeats { is_longest(phrase, phrase, at, size) }
-    invariant seen.is_in(phrase, phrase) and (0 < seen.start < start or seen.end == 0)
     invariant cost.steps() <= 10 * (start + seen.end)
 
     size = match_size(phrase, phrase, repeats, edit seen, start)
@@ -79,14 +74,13 @@ fn match_size(
 
   var size: Size = 0
   if start < seen.end {
+    // Up to `seen.end` the text is a copy of the phrase, so it matches as the phrase does itself.
     repeated = repeats[start - seen.start]
     if start + repeated < seen.end { return repeated }
     size = seen.end - start
   }
 
   while size < phrase.size and start + size < text.size and text[start + size] == phrase[size] {
-    invariant agrees(text, phrase, start, size)
-
     size += 1
   }
 

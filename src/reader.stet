@@ -147,6 +147,8 @@ fn read_footnote_texts(
   var end = tables.pieces.size, texts = Map<u32, List<Character>>()
   for row, footnote in reverse tables.footnotes {
     invariant end == tables.layout().first_piece(row) and 0 <= end <= tables.pieces.size
+
+    // The rows so far are readable, and have been read.
     invariant can_read_rows(file, tables.layout(), row)
     invariant has_rows(texts, file, tables.layout(), row)
 

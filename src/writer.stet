@@ -54,9 +54,10 @@ pub fn fast_save(take file: List<u8>, bill: Bill) -> List<u8> {
   var pieces = piece_table.joined(body)
   spec var notes = List<List<Piece>>()  // The places of each footnote's characters.
   for index, character in bill.body {
+    // Saving a footnote disturbs nothing that was saved before it.
+    invariant keeps_text(file, old file) and are_saved(bill, body, notes, file, runs)
     invariant has_references(footnotes, bill.body[..index], body)
     invariant has_pieces(pieces, footnotes, body, notes)
-    invariant keeps_text(file, old file) and are_saved(bill, body, notes, file, runs)
     invariant has_each_byte(pieces, runs, bill, notes.size, old file.size, file.size)
     invariant runs.size
       == bill.body.size + bill.footnotes[..notes.size].sum(footnote => footnote.size)
