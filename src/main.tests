@@ -2,6 +2,7 @@
 import server/scenarios {
   CommandResult, check_all_or_nothing, check_concurrent, read_file_bytes, run_command, write_file,
 }
+import ./samples
 
 const draft = `§ 1. The fee is [-ten-]{+twenty+} dollars.[^Set in [-1974-]{+1996+}.^]` + "\n"
 
@@ -209,5 +210,52 @@ test "a damaged passage stays uncertain until its formatting is reset" with scen
     edit_bill("strike tidy t-en")
     edit_bill("delete tidy -")
     expect run_command("show tidy") == CommandResult { stdout: shown }
+  })
+}
+
+// Two records disagree on whether "not " is struck. The one that says it isn't ends the file.
+fn disputed_file() -> List<u8> {
+  text = "x".repeat(27) + "Each employer shall not sue." + "x".repeat(14)
+  runs = [
+    samples.run(57, 79, :plain),
+    samples.run(79, 83, :struck),
+    samples.run(83, 99, :plain),
+    samples.run(79, 83, :plain),
+  ]
+
+  samples.file_of(text, [samples.piece(59, 87)], runs: runs)
+}
+
+const one_damaged = "oldbill: 1 formatting record is damaged\n"
+
+test "records that only overlap are uncertain, and not damaged" with scenarios {
+  scenarios.run(main, autostart: false, files: [("old", disputed_file())], () => {
+    expect run_command("after old") == CommandResult {
+      exit_code: 3,
+      stdout: "Each employer shall [?not ?]sue.\n",
+      stderr: "oldbill: the formatting of 4 characters is uncertain\n",
+    }
+  })
+}
+
+test "a spoiled record is reported with nothing uncertain, until it's cleaned" with scenarios {
+  var file = disputed_file()
+  file[file.size - 13] ^= 1
+  scenarios.run(main, autostart: false, files: [("old", file)], () => {
+    expect run_command("after old")
+      == CommandResult { exit_code: 3, stdout: "Each employer shall sue.\n", stderr: one_damaged }
+    expect run_command("clean old new") == CommandResult { exit_code: 3, stderr: one_damaged }
+    expect run_command("show new") == CommandResult { stdout: "Each employer shall [-not -]sue.\n" }
+  })
+}
+
+test "a record that's cut off is reported too, until the file is edited" with scenarios {
+  file = disputed_file()
+  scenarios.run(main, autostart: false, files: [("old", file[..file.size - 13])], () => {
+    words = "Each employer shall not sue.\n"
+    expect run_command("before old")
+      == CommandResult { exit_code: 3, stdout: words, stderr: one_damaged }
+    expect run_command("plain old 'not '") == CommandResult { stderr: one_damaged }
+    expect run_command("after old") == CommandResult { stdout: words }
   })
 }
