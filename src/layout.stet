@@ -33,6 +33,13 @@ pub spec fn layout_of(file: [u8]) -> Layout? {
   }
 }
 
+// Of the formatting records that the header counts, this many aren't there intact.
+pub spec fn damaged_records_in(file: [u8]) -> Int? {
+  opaque
+  counted = (try header.header_in(file)).run_count
+  counted - (try layout_of(file)).runs.count(run => run is not none)
+}
+
 pub spec fn lies_in_text(record: Record, tables_at: Int) -> Bool {
   32 <= record.piece.span.start and record.piece.span.end <= tables_at
 }

@@ -7,6 +7,7 @@ import system
 import ./anatomy
 import ./bill { Bill }
 import ./edits { Edit, Spot }
+import ./layout { damaged_records_in }
 import ./markup
 import ./printing
 import ./reader
@@ -75,6 +76,15 @@ claim before io.update(path, _, _, _) {
 }
 
 fn main() -> u8 {
+  // No command that recovers a bill passes a file with a damaged formatting record as sound.
+  claim after cli.read<Command>(_, _, _, _, _) returned command {
+    if result == 0 and command is :show(file) | :before(file) | :after(file) | :clean(file, _) {
+      any io.read(from, _) returned contents {
+        from == file.path() and damaged_records_in(contents) == 0
+      }
+    }
+  }
+
   command = cli.read<Command>("oldbill") catch e { return cli.report(e) }
   outcome = run(command) catch e { report(:refused, "{e}") }
   outcome.exit_code

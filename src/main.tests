@@ -259,3 +259,71 @@ test "a record that's cut off is reported too, until the file is edited" with sc
     expect run_command("after old") == CommandResult { stdout: words }
   })
 }
+
+const edit_commands: List<Text> = [
+  "insert old x", "delete old a", "strike old a", "underline old a", "plain old a",
+]
+
+type Offset = u32 where 1 <= it < 8
+type RecordByte = Int where 0 <= it < 13
+data DrawnRecord { at: Offset, is_struck: Bool, spoiled_byte: RecordByte? }
+
+// The bill is "abcd", and "a" has an intact record. Each of the others covers another letter or a
+// deleted one, and they may overlap. Returns the file, and how many records are spoiled or cut off.
+fn worn_file(records: [DrawnRecord], cut: u8) -> (List<u8>, Int) {
+  runs = [samples.run(32, 33, :plain)] + records.map(record => {
+    samples.run(32 + record.at, 33 + record.at, if record.is_struck { :struck } else { :plain })
+  })
+
+  var file = samples.file_of("abcdxxxx", [samples.piece(32, 36)], runs: runs), damaged = 0
+  size = file.size - cut % (13 * records.size + 1)
+  for index, record in records {
+    start = file.size - 13 * (records.size - index)
+    if record.spoiled_byte is some(byte) { file[start + byte] ^= 1 }
+    if record.spoiled_byte is not none or start + 13 > size { damaged += 1 }
+  }
+
+  file.truncate(size)
+  (file, damaged)
+}
+
+fn damage_warning(count: Int) -> Text {
+  match count {
+    0 => ""
+    1 => one_damaged
+    else => "oldbill: {count} formatting records are damaged\n"
+  }
+}
+
+test "damaged records add one line and exit code 3 to what the same bill gives without them" (
+  records: List<DrawnRecord>,
+  cut: u8,
+) with scenarios {
+  (file, damaged) = worn_file(records, cut)
+  sound = writer.clean_file(reader.read_bill(file))
+  scenarios.run(main, autostart: false, files: [("old", file), ("sound", sound)], () => {
+    for command in ["show @", "before @", "after @", "clean @ @.tidy"] {
+      usual = run_command(command.replace("@", "sound"))
+      expect not usual.stderr.contains("damaged")
+      expect run_command(command.replace("@", "old")) == CommandResult {
+        exit_code: if damaged > 0 { 3 } else { usual.exit_code },
+        stdout: usual.stdout,
+        stderr: damage_warning(damaged) + usual.stderr,
+      }
+    }
+
+    expect bytes_of("old.tidy") == sound
+  })
+}
+
+test "each edit reports the damaged records, and leaves none" (records: List<DrawnRecord>, cut: u8)
+    with scenarios {
+  (file, damaged) = worn_file(records, cut)
+  scenarios.run(main, autostart: false, () => {
+    for command in edit_commands {
+      write_file("old", file)
+      expect run_command(command) == CommandResult { stderr: damage_warning(damaged) }
+      edit_bill("insert old y")
+    }
+  })
+}
