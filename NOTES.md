@@ -8,11 +8,6 @@
   piece table, footnote table or live text is damaged is refused, since the words themselves would
   be a guess. So one bad byte of text loses the whole bill. The alternative is to print the other
   pieces, with a mark for the one that's lost.
-- **A record that's damaged after it was contradicted.** If two records overlap, neither is
-  believed. If the disk then spoils or cuts off one, the other is, and its passage is no longer
-  marked, against rule 5. Nothing shows what a lost record covered, and only another program writes
-  such a pair. The alternative is to warn and exit with 3 for any damaged record, even one that
-  covered only deleted text.
 - **Who may read a copy.** `clean` and `damage` give OUT the usual permissions of a new file, even
   if FILE is private, and `damage` copies the deleted words too. The alternative is to give it
   FILE's.
@@ -22,12 +17,14 @@
 2. Every character keeps its exact formatting, across pieces, edits and cleaning.
 3. Struck words remain part of the bill.
 4. Words deleted during drafting never appear in a clean file, and nor do their footnotes.
-5. Formatting is never guessed. Damage to the formatting table makes just the affected passage
-   uncertain, and it stays so until someone sets its formatting.
+5. Formatting is never guessed. Damage to the formatting table makes just the passage that's left
+   with no believed record uncertain, and it stays so until someone sets its formatting.
 6. The wording before amendment has nothing that the bill adds, the wording after has nothing that
    it strikes, and nothing else is left out of either.
 7. No command loses what a file already holds: an edit appends, all or nothing, and a new file never
    replaces an old one.
+8. `show`, `before`, `after` and `clean` never exit with 0 on a file that has a damaged formatting
+   record, which is one that's spoiled or cut off.
 
 ## Other rules that a user would notice
 - `before` and `after` drop characters and nothing else, so a plain space on each side of a dropped
@@ -44,5 +41,6 @@
   U+FEFF, marks that change the text's direction, and control characters other than tabs and line
   ends.
 - A file that's cut short inside its formatting table is read, and the lost part is uncertain.
+- The number of damaged records is printed without commas, as `inspect` prints its own count.
 - `damage` refuses a record that overlaps another, since the other might then be believed.
 - The format's positions have 32 bits, so a save whose text would pass 4 GiB is refused.

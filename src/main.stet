@@ -10,9 +10,9 @@ import ./edits { Edit, Spot }
 import ./layout { damaged_records_in }
 import ./markup
 import ./printing
-import ./reader
+import ./reader { Recovered }
 import ./search { Ordinal, Target }
-import ./wording { wording }
+import ./wording { Version, wording }
 import ./writer
 
 // Recovers bills from fast-saved files. Text is marked as [-struck-], {+underlined+} or
@@ -58,7 +58,7 @@ Insertion is cli.Cli {
 table Outcome | exit_code: u8 {
   done        | 0
   refused     | 1
-  uncertain   | 3
+  in_doubt    | 3
 }
 
 // Only an edit changes a file that's already there, and then just the file that it names.
@@ -86,7 +86,11 @@ fn main() -> u8 {
   }
 
   command = cli.read<Command>("oldbill") catch e { return cli.report(e) }
-  outcome = run(command) catch e { report(:refused, "{e}") }
+  outcome = run(command) catch e {
+    report("{e}")
+    :refused
+  }
+
   outcome.exit_code
 }
 
@@ -94,8 +98,8 @@ fn run(command: Command) -> Outcome {
   match command {
     :create(file, source) => create(file.path(), source?.path())
     :show(file) => print_bill(load(file.path()))
-    :before(file) => print_bill(wording(load(file.path()), :before))
-    :after(file) => print_bill(wording(load(file.path()), :after))
+    :before(file) => print_wording(load(file.path()), :before)
+    :after(file) => print_wording(load(file.path()), :after)
     :clean(file, out) => clean(file.path(), out.path())
     :inspect(file) => inspect(file.path())
     :damage(file, record, out) => damage(file.path(), record, out.path())
@@ -130,24 +134,33 @@ fn spot(options: Insertion) -> Spot {
 fn save_edit(file: Path, change: Edit, footnote: Ordinal?) -> Outcome {
   proved require change.is_typed()
 
+  // The update may start again or fail, so the warning waits until it's saved.
+  var damaged_records = 0
   io.update(file, contents => {
     saved = contents else fail io.error(file, :missing)
-    with_edit(saved, change, footnote)
+    edited = with_edit(saved, change, footnote)
+    damaged_records = edited.damaged_before
+    take edited.file
   })
 
+  warn_of_damage(damaged_records)
   :done
 }
 
-fn with_edit(saved: [u8], change: Edit, footnote: Ordinal?) -> List<u8> {
+data Edited { file: List<u8>, damaged_before: Int }
+
+fn with_edit(saved: [u8], change: Edit, footnote: Ordinal?) -> Edited {
   proved require change.is_typed()
 
   // An edit loses nothing that the file held, and the file then reads as the edited bill.
-  claim if succeeds { result[32..].starts_with(saved[32..]) }
-  claim if succeeds and reader.read_bill(result) returns now {
+  claim if succeeds { result.file[32..].starts_with(saved[32..]) }
+  claim if succeeds and reader.read_bill(result.file) returns now {
     now.reads_like(edits.edited(reader.read_bill(saved), change, footnote))
   }
 
-  writer.fast_save(saved, edits.edited(reader.read_bill(saved), change, footnote))
+  Recovered { bill, damaged_records } = reader.recover(saved)
+  file = writer.fast_save(saved, edits.edited(bill, change, footnote))
+  Edited { file, damaged_before: damaged_records }
 }
 
 fn create(file: Path, source: Path?) -> Outcome {
@@ -166,13 +179,13 @@ fn clean(file: Path, out: Path) -> Outcome {
 
   claim if succeeds {
     io.save_new returned _ and any io.read(from, _) returned contents {
-      from == file and is_outcome_for(result, reader.read_bill(contents))
+      from == file and is_outcome_for(result, reader.recover(contents))
     }
   }
 
   recovered = load(file)
-  io.save_new(out, writer.clean_file(recovered))
-  report_uncertainty(recovered)
+  io.save_new(out, writer.clean_file(recovered.bill))
+  report_doubts(recovered)
 }
 
 fn inspect(file: Path) -> Outcome {
@@ -186,31 +199,45 @@ fn damage(file: Path, record: Ordinal, out: Path) -> Outcome {
   :done
 }
 
-fn load(file: Path) -> Bill { reader.read_bill(io.read(file)) }
+fn load(file: Path) -> Recovered { reader.recover(io.read(file)) }
 
-fn print_bill(bill: Bill) -> Outcome {
-  claim if succeeds { is_outcome_for(result, bill) }
-
-  io.with_stdout(print => print(printing.marked_text(bill)))
-  report_uncertainty(bill)
+fn print_wording(recovered: Recovered, version: Version) -> Outcome {
+  print_bill(Recovered { ..recovered, bill: wording(recovered.bill, version) })
 }
 
-// Even one uncertain character keeps a command from passing as a plain success.
-spec fn is_outcome_for(outcome: Outcome, bill: Bill) -> Bool {
-  has_doubt = bill.body.any(each => each.format is :uncertain)
-    or bill.footnotes.any(footnote => footnote.any(each => each.format is :uncertain))
-  outcome == if has_doubt { :uncertain } else { :done }
+fn print_bill(recovered: Recovered) -> Outcome {
+  claim if succeeds { is_outcome_for(result, recovered) }
+
+  io.with_stdout(print => print(printing.marked_text(recovered.bill)))
+  report_doubts(recovered)
 }
 
-fn report_uncertainty(bill: Bill) -> Outcome {
-  claim is_outcome_for(result, bill)
-
-  count = bill.count_uncertain()
-  if count == 0 { return :done }
-  report(:uncertain, "the formatting of {count.with_noun("character", "characters")} is uncertain")
+// Even one damaged record or uncertain character keeps a command from passing as a plain success.
+spec fn is_outcome_for(outcome: Outcome, recovered: Recovered) -> Bool {
+  has_doubt = recovered.damaged_records != 0
+    or recovered.bill.body.any(each => each.format is :uncertain)
+    or recovered.bill.footnotes.any(footnote => footnote.any(each => each.format is :uncertain))
+  outcome == if has_doubt { :in_doubt } else { :done }
 }
 
-fn report(outcome: Outcome, message: Str) -> Outcome {
-  io.print_error("oldbill: {message}")
-  outcome
+fn report_doubts(recovered: Recovered) -> Outcome {
+  claim is_outcome_for(result, recovered)
+
+  warn_of_damage(recovered.damaged_records)
+  uncertain = recovered.bill.count_uncertain()
+  if uncertain > 0 {
+    report("the formatting of {uncertain.with_noun("character", "characters")} is uncertain")
+  }
+
+  if recovered.damaged_records == 0 and uncertain == 0 { :done } else { :in_doubt }
 }
+
+fn warn_of_damage(records: Int) {
+  match records {
+    0 => {}
+    1 => report("1 formatting record is damaged")
+    else => report("{records} formatting records are damaged")
+  }
+}
+
+fn report(message: Str) { io.print_error("oldbill: {message}") }

@@ -2,6 +2,7 @@
 import server/scenarios {
   CommandResult, check_all_or_nothing, check_concurrent, read_file_bytes, run_command, write_file,
 }
+import sim
 import ./samples
 
 const draft = `§ 1. The fee is [-ten-]{+twenty+} dollars.[^Set in [-1974-]{+1996+}.^]` + "\n"
@@ -59,7 +60,8 @@ test "a damaged formatting table is reported, and the bill is still shown" with 
     expect run_command("show bill") == CommandResult {
       exit_code: 3,
       stdout: shown.replace(`{+1996+}.`, "[?1996.?]"),
-      stderr: "oldbill: the formatting of 5 characters is uncertain\n",
+      stderr: "oldbill: 2 formatting records are damaged\n"
+        + "oldbill: the formatting of 5 characters is uncertain\n",
     }
   })
 }
@@ -195,7 +197,7 @@ test "a damaged passage stays uncertain until its formatting is reset" with scen
     expect run_command("inspect bill").stdout.contains("  2: bytes 48..51, struck\n")
     expect run_command("damage bill 9 worn") == refusal("there's no formatting record 9")
     expect run_command("damage bill 2 worn") == CommandResult {}
-    edit_bill("insert worn - --after 'is t'")
+    expect run_command("insert worn - --after 'is t'") == CommandResult { stderr: one_damaged }
     warning = "oldbill: the formatting of 3 characters is uncertain\n"
     expect run_command("clean worn tidy") == CommandResult { exit_code: 3, stderr: warning }
     for (command, words) in [("show", `{+twenty+}`), ("before", ""), ("after", "twenty")] {
@@ -325,5 +327,39 @@ test "each edit reports the damaged records, and leaves none" (records: List<Dra
       expect run_command(command) == CommandResult { stderr: damage_warning(damaged) }
       edit_bill("insert old y")
     }
+  })
+}
+
+fn cut_short(file: [u8], records: Int) -> List<u8> { file[..file.size - 13 * records] }
+
+test "a failure, inspect and damage give no warning of damaged records" with scenarios {
+  scenarios.run(main, autostart: false, files: [("old", cut_short(disputed_file(), 1))], () => {
+    expect run_command("clean old old") == refusal(`"old": it already exists`)
+    expect run_command("delete old zebra") == refusal("the phrase wasn't found")
+    expect run_command("damage old 1 worn") == CommandResult {}
+    expect run_command("inspect worn")
+      == CommandResult { stdout: anatomy.listing(bytes_of("worn")) }
+
+    scenarios.main_host().edit_disk(disk => { disk.free_bytes = 0 })
+    expect run_command("delete old not") == refusal(`"old": the disk is full`)
+    expect run_command("clean old new") == refusal(`"new": the disk is full`)
+  })
+}
+
+test "an edit that has to start again warns once, of the file that it edited" with scenarios {
+  scenarios.run(main, autostart: false, files: [("old", cut_short(disputed_file(), 1))], () => {
+    operation = each(1..=40)
+    (edited, replaced) = sim.pause_at_file_operation(
+      operation,
+      1m,
+      () => run_command("insert old x"),
+      _ => write_file("old", cut_short(disputed_file(), 2)),
+    )
+
+    if operation == 40 { expect replaced is none }  // So no operation was left out.
+
+    now = run_command("show old").stdout
+    expect edited
+      == CommandResult { stderr: damage_warning(if now.contains("?]x") { 2 } else { 1 }) }
   })
 }

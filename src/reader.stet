@@ -8,7 +8,7 @@ import ./encoding
 import ./footnote_table { Footnote }
 import ./format_table { FormatTable, Run }
 import ./header
-import ./layout { Layout, has_text, is_text_at, layout_of }
+import ./layout { Layout, damaged_records_in, has_text, is_text_at, layout_of }
 import ./piece_table { Piece, is_whole_from, pieces_of, places_from, places_in }
 import ./span { Span }
 
@@ -33,10 +33,12 @@ pub data Tables {
   footnotes: List<Footnote>,
   runs_start: Size,
   runs: List<Run?>,
-  lost_runs: Int,
+  lost_runs: Size,
 }
 
 pub fn Tables.formats(self) -> FormatTable { FormatTable(@runs.filter_map(run => run)) }
+
+fn Tables.damaged_records(self) -> Int { @runs.count(run => run is none) + @lost_runs }
 
 pub fn read_tables(file: [u8]) -> Tables {
   claim if layout_of(file) is some(found) {
@@ -47,6 +49,8 @@ pub fn read_tables(file: [u8]) -> Tables {
   } else {
     fails
   }
+
+  claim if succeeds { damaged_records_in(file) == result.damaged_records() }
 
   if not header.has_signature(file) { fail Unreadable.not_a_bill }
   head = header.read(file) else fail Unreadable.header
@@ -107,13 +111,20 @@ fn read_footnotes(table: [u8]) -> List<Footnote> {
   footnotes
 }
 
-pub fn read_bill(file: [u8]) -> Bill {
+// `damaged_records` counts the formatting records that are spoiled or cut off. Any of them may have
+// contradicted one that's believed, so they put the bill in doubt even if none of it is uncertain.
+pub data Recovered { bill: Bill, damaged_records: Int }
+
+pub fn read_bill(file: [u8]) -> Bill { recover(file).bill }
+
+pub fn recover(file: [u8]) -> Recovered {
   claim succeeds == (layout_of(file) is some(found) and found.is_readable(file))
   claim if succeeds {
-    layout_of(file) is some(found) and found.gives_bill(file, result)
+    layout_of(file) is some(found) and found.gives_bill(file, result.bill)
   }
 
-  claim if succeeds { result.is_stored_in(file) }
+  claim if succeeds { result.bill.is_stored_in(file) }
+  claim if succeeds { damaged_records_in(file) == result.damaged_records }
 
   tables = read_tables(file)
   formats = tables.formats()
@@ -121,7 +132,7 @@ pub fn read_bill(file: [u8]) -> Bill {
   (unattached, body_size) = read_footnote_texts(file, tables, formats)
   body = read_text(file, tables.pieces[..body_size], formats)
   proof parts_make_the_bill(file, tables.layout(), body, unattached)
-  attach_footnotes(body, unattached)
+  Recovered { bill: attach_footnotes(body, unattached), damaged_records: tables.damaged_records() }
 }
 
 // Returns the footnotes by the file positions of their references, and how many pieces are left.
