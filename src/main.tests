@@ -1,7 +1,9 @@
 // These tests run the real main on a simulated machine.
 import server/scenarios {
-  CommandResult, check_all_or_nothing, check_concurrent, read_file_bytes, run_command, write_file,
+  CommandResult, check_all_or_nothing, check_concurrent, main_host, read_file_bytes, run_command,
+  write_file,
 }
+import file_details
 import sim
 import ./samples
 
@@ -340,7 +342,7 @@ test "a failure, inspect and damage give no warning of damaged records" with sce
     expect run_command("inspect worn")
       == CommandResult { stdout: anatomy.listing(bytes_of("worn")) }
 
-    scenarios.main_host().edit_disk(disk => { disk.free_bytes = 0 })
+    main_host().edit_disk(disk => { disk.free_bytes = 0 })
     expect run_command("delete old not") == refusal(`"old": the disk is full`)
     expect run_command("clean old new") == refusal(`"new": the disk is full`)
   })
@@ -361,5 +363,91 @@ test "an edit that has to start again warns once, of the file that it edited" wi
     now = run_command("show old").stdout
     expect edited
       == CommandResult { stderr: damage_warning(if now.contains("?]x") { 2 } else { 1 }) }
+  })
+}
+
+type Mode = Int where 0 <= it <= 0o7777
+
+fn on_machine<T>(work: fn() -> T fails io.Error) -> T {
+  main_host().run_function(() => work() catch e { panic("{e}") })
+}
+
+fn set_mode(name: Path, mode: Mode) { on_machine(() => file_details.chmod(name, mode)) }
+
+// The modes of all that's in the folder `copies`, hidden files too.
+fn modes_of_copies() -> List<Int> {
+  on_machine(() => {
+    names = io.list_names("copies")
+    names.filter_map(name => file_details.metadata("copies/{name}", follow: false)?.mode)
+  })
+}
+
+// Runs the scene for each command that makes one file from another, and passes it that source.
+fn with_each_copier(scene: fn(Str, Path)) {
+  (command, source) = each<(Text, Path)>(
+    ("clean bill copies/new", "bill"),
+    ("damage bill 1 copies/new", "bill"),
+    ("create copies/new draft", "draft"),
+  )
+
+  with_bill(() => {
+    on_machine(() => io.make_folders("copies"))
+    scene(command, source)
+  })
+}
+
+test "a copy is private unless both the group and everyone else may read its source"
+    with scenarios {
+  with_each_copier((command, source) => {
+    for group in 0..8 {
+      for others in 0..8 {
+        set_mode(source, 0o600 + 8 * group + others)
+        expect run_command(command) == CommandResult {}
+        expect modes_of_copies() == [if group >= 4 and others >= 4 { 0o644 } else { 0o600 }]
+        scenarios.remove_file("copies/new")
+      }
+    }
+  })
+}
+
+test "a private copy is private at every step, under any name" with scenarios {
+  with_each_copier((command, source) => {
+    set_mode(source, 0o640)
+    for operation in 1..=40 {
+      (ran, modes) = sim.pause_at_file_operation(
+        operation,
+        1m,
+        () => run_command(command),
+        _ => modes_of_copies(),
+      )
+      if operation == 40 { expect modes is none }  // So no operation was left out.
+      if modes is some(seen) { expect seen.all(mode => mode == 0o600) }
+      expect ran == CommandResult {} and modes_of_copies() == [0o600]
+      scenarios.remove_file("copies/new")
+    }
+  })
+}
+
+test "a source that's replaced meanwhile is judged by the file that was read" with scenarios {
+  (first, second) = each<(Path, Path)>(("public", "private"), ("private", "public"))
+  operation = each(1..=40)
+  scenarios.run(main, autostart: false, files: [("public", "news"), ("private", "secret")], () => {
+    set_mode("private", 0o600)
+    on_machine(() => {
+      io.make_folders("copies")
+      io.rename(first, "draft")
+    })
+
+    (ran, replaced) = sim.pause_at_file_operation(
+      operation,
+      1m,
+      () => run_command("create copies/new draft"),
+      _ => on_machine(() => io.rename(second, "draft")),
+    )
+
+    if operation == 40 { expect replaced is none }  // So no operation was left out.
+    expect ran == CommandResult {}
+    expect modes_of_copies()
+      == [if bytes_of("copies/new").contains("secret") { 0o600 } else { 0o644 }]
   })
 }
