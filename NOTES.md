@@ -8,9 +8,6 @@
   piece table, footnote table or live text is damaged is refused, since the words themselves would
   be a guess. So one bad byte of text loses the whole bill. The alternative is to print the other
   pieces, with a mark for the one that's lost.
-- **Who may read a copy.** `clean` and `damage` give OUT the usual permissions of a new file, even
-  if FILE is private, and `damage` copies the deleted words too. The alternative is to give it
-  FILE's.
 
 ## Rules that must always hold
 1. The bill reads in its true order, whatever order its pieces were saved in.
@@ -25,6 +22,7 @@
    replaces an old one.
 8. `show`, `before`, `after` and `clean` never exit with 0 on a file that has a damaged formatting
    record, which is one that's spoiled or cut off.
+9. A file that's made from a private FILE or SOURCE is never open to other users.
 
 ## Other rules that a user would notice
 - `before` and `after` drop characters and nothing else, so a plain space on each side of a dropped
@@ -36,7 +34,10 @@
 - A phrase is matched exactly, and occurrences that overlap count separately.
 - A footnote can't have a footnote.
 - An edit follows a symbolic link, but another hard link to the file keeps the old bill.
-- Typed text is UTF-8. CR LF is read as a line end, and a source's byte-order mark is dropped.
+- A pipe that's named as FILE or SOURCE, even as /dev/stdin, is judged by its mode like any file.
+  A shell's pipes are usually private.
+- A file whose mode changes while it's read is private if it was so before or after the read.
+ CR LF is read as a line end, and a source's byte-order mark is dropped.
 - Printed text ends with a line end. Its brackets, braces and backslashes are escaped, and so are
   U+FEFF, marks that change the text's direction, and control characters other than tabs and line
   ends.

@@ -2,8 +2,10 @@
 must only panic explicitly
 
 import cli
+import file_details
 import io
 import system
+import unix { ProcessControl }
 import ./anatomy
 import ./bill { Bill }
 import ./edits { Edit, Spot }
@@ -62,7 +64,7 @@ table Outcome | exit_code: u8 {
 }
 
 // Only an edit changes a file that's already there, and then just the file that it names.
-claim never uses files except [io.read, io.save_new, io.update]
+claim never uses files except [read_source, io.save_new, io.save_new_private, io.update]
 
 claim before io.update(path, _, _, _) {
   any cli.read<Command>(_, _, _, _, _) returned command {
@@ -75,12 +77,21 @@ claim before io.update(path, _, _, _) {
   }
 }
 
+// A new file gets the usual mode only if all that was read was open to everyone already.
+claim before io.save_new(_, _, _) { io.update never called and has_seen_only_public_files() }
+
+spec fn has_seen_only_public_files() -> Bool {
+  every file_details.metadata_of(_) returned details {
+    details.mode & 0o040 != 0 and details.mode & 0o004 != 0
+  }
+}
+
 fn main() -> u8 {
   // No command that recovers a bill passes a file with a damaged formatting record as sound.
   claim after cli.read<Command>(_, _, _, _, _) returned command {
     if result == 0 and command is :show(file) | :before(file) | :after(file) | :clean(file, _) {
-      any io.read(from, _) returned contents {
-        from == file.path() and damaged_records_in(contents) == 0
+      any read_source(from) returned source {
+        from == file.path() and damaged_records_in(source.contents) == 0
       }
     }
   }
@@ -164,42 +175,89 @@ fn with_edit(saved: [u8], change: Edit, footnote: Ordinal?) -> Edited {
 }
 
 fn create(file: Path, source: Path?) -> Outcome {
-  typed = if source is some(path) { io.read(path) } else { io.read_stdin() }
-  io.save_new(file, writer.clean_file(markup.parse_source(typed)))
+  typed = if source is some(path) {
+    read_source(path)
+  } else {
+    Source { contents: io.read_stdin(), is_private: false }
+  }
+
+  save_new(file, writer.clean_file(markup.parse_source(typed.contents)), typed.is_private)
   :done
 }
 
 fn clean(file: Path, out: Path) -> Outcome {
   // Nothing but the clean file is written, so no deleted word can be.
-  claim before io.save_new(path, saved, _) {
-    path == out and any io.read(from, _) returned contents {
-      from == file and saved == writer.clean_file(reader.read_bill(contents))
-    }
-  }
+  claim before io.save_new(path, saved, _) { path == out and is_clean_file_of(file, saved) }
+  claim before io.save_new_private(path, saved, _) { path == out and is_clean_file_of(file, saved) }
 
   claim if succeeds {
-    io.save_new returned _ and any io.read(from, _) returned contents {
-      from == file and is_outcome_for(result, reader.recover(contents))
-    }
+    (io.save_new returned _ or io.save_new_private returned _)
+      and any read_source(from) returned source {
+        from == file and is_outcome_for(result, reader.recover(source.contents))
+      }
   }
 
-  recovered = load(file)
-  io.save_new(out, writer.clean_file(recovered.bill))
+  Source { contents, is_private } = read_source(file)
+  recovered = reader.recover(contents)
+  save_new(out, writer.clean_file(recovered.bill), is_private)
   report_doubts(recovered)
 }
 
+spec fn is_clean_file_of(file: Path, saved: [u8]) -> Bool {
+  any read_source(from) returned source {
+    from == file and saved == writer.clean_file(reader.read_bill(source.contents))
+  }
+}
+
 fn inspect(file: Path) -> Outcome {
-  listing = anatomy.listing(io.read(file))
+  listing = anatomy.listing(read_source(file).contents)
   io.with_stdout(print => print(listing))
   :done
 }
 
 fn damage(file: Path, record: Ordinal, out: Path) -> Outcome {
-  io.save_new(out, anatomy.damaged(io.read(file), record))
+  Source { contents, is_private } = read_source(file)
+  save_new(out, anatomy.damaged(contents, record), is_private)
   :done
 }
 
-fn load(file: Path) -> Recovered { reader.recover(io.read(file)) }
+data Source { contents: List<u8>, is_private: Bool }
+
+// It takes the mode from the open file, since the name may come to mean another. It looks before
+// and after reading, since the mode may change too.
+fn read_source(path: Path) -> Source {
+  claim never uses files except [io.open, io.File.read_all, file_details.metadata_of]
+  claim before io.open(opened) { opened == path and io.open never called }
+  claim if succeeds {
+    any io.File.read_all(_, _) returned contents { contents == result.contents }
+  }
+
+  claim if succeeds {
+    file_details.metadata_of returned _ and result.is_private != has_seen_only_public_files()
+  }
+
+  file = io.open(path)
+  was_private = has_private_mode(file)
+  contents = file.read_all()
+  Source { contents, is_private: was_private or has_private_mode(file) }
+}
+
+const group_and_others_read = 0o044
+
+fn has_private_mode(file: io.File) -> Bool {
+  file_details.metadata_of(file).mode & group_and_others_read != group_and_others_read
+}
+
+fn save_new(path: Path, contents: [u8], is_private: Bool) {
+  if is_private {
+    _ = ProcessControl.umask(0o077)  // The user's own could take bits away from 600.
+    io.save_new_private(path, contents)
+  } else {
+    io.save_new(path, contents)
+  }
+}
+
+fn load(file: Path) -> Recovered { reader.recover(read_source(file).contents) }
 
 fn print_wording(recovered: Recovered, version: Version) -> Outcome {
   print_bill(Recovered { ..recovered, bill: wording(recovered.bill, version) })

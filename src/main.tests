@@ -451,3 +451,47 @@ test "a source that's replaced meanwhile is judged by the file that was read" wi
       == [if bytes_of("copies/new").contains("secret") { 0o600 } else { 0o644 }]
   })
 }
+
+test "a source that's made private and rewritten meanwhile gives a private copy" with scenarios {
+  operation = each(1..=40)
+  scenarios.run(main, autostart: false, files: [("draft", "news")], () => {
+    on_machine(() => io.make_folders("copies"))
+    (ran, rewritten) = sim.pause_at_file_operation(
+      operation,
+      1m,
+      () => run_command("create copies/new draft"),
+      _ => {
+        set_mode("draft", 0o600)
+        on_machine(() => io.open_to_write("draft").write_at(0, "secret"))
+      },
+    )
+
+    if operation == 40 { expect rewritten is none }  // So no operation was left out.
+    expect ran == CommandResult {}
+    if bytes_of("copies/new").contains("secret") { expect modes_of_copies() == [0o600] }
+  })
+}
+
+test "a private copy is written whole or not at all" with scenarios {
+  with_each_copier((command, source) => {
+    set_mode(source, 0o600)
+    check_all_or_nothing(command, reads: ["show copies/new"])
+  })
+}
+
+test "a private copy never replaces a file" with scenarios {
+  with_each_copier((command, source) => {
+    set_mode(source, 0o600)
+    write_file("copies/new", "other")
+    expect run_command(command) == refusal(`"copies/new": it already exists`)
+    expect bytes_of("copies/new") == "other".bytes and modes_of_copies() == [0o644]
+
+    scenarios.remove_file("copies/new")
+    check_concurrent(
+      command,
+      "create copies/new",
+      reads: ["show copies/new"],
+      second_input: "other",
+    )
+  })
+}
