@@ -1,13 +1,7 @@
 # Notes
 
 ## Open questions
-- **Words that are both struck and underlined.** The spec doesn't say what they mean. They're taken
-  as wording that was proposed and then withdrawn: part of the bill, but in neither the wording
-  before amendment nor the wording after it.
-- **Damage outside the formatting table.** The spec only covers that table. A file whose header,
-  piece table, footnote table or live text is damaged is refused, since the words themselves would
-  be a guess. So one bad byte of text loses the whole bill. The alternative is to print the other
-  pieces, with a mark for the one that's lost.
+None.
 
 ## Rules that must always hold
 1. The bill reads in its true order, whatever order its pieces were saved in.
@@ -17,12 +11,15 @@
 5. Formatting is never guessed. Damage to the formatting table makes just the passage that's left
    with no believed record uncertain, and it stays so until someone sets its formatting.
 6. The wording before amendment has nothing that the bill adds, the wording after has nothing that
-   it strikes, and nothing else is left out of either.
+   it strikes, and nothing else is left out of either. Words that are both struck and underlined are
+   in neither wording.
 7. No command loses what a file already holds: an edit appends, all or nothing, and a new file never
    replaces an old one.
 8. `show`, `before`, `after` and `clean` never exit with 0 on a file that has a damaged formatting
    record, which is one that's spoiled or cut off.
 9. A file that's made from a private FILE or SOURCE is never open to other users.
+10. `show`, `before`, `after`, `clean` and the edits refuse a file whose header, piece table,
+    footnote table or live text is damaged.
 
 ## Other rules that a user would notice
 - `before` and `after` drop characters and nothing else, so a plain space on each side of a dropped

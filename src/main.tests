@@ -366,6 +366,26 @@ test "an edit that has to start again warns once, of the file that it edited" wi
   })
 }
 
+test "damage outside the formatting table is refused, with no other message" with scenarios {
+  var file = cut_short(writer.clean_file(markup.parse_bill("a[^b^]")), 1)
+  (position, message) = each<(Int, Text)>(
+    (8, "the header is damaged"),
+    (32, "the text in bytes 32..34 is damaged"),
+    (34, "the text in bytes 34..35 is damaged"),
+    (35, "the piece table or the footnote table is damaged"),
+    (file.size - 1, "the piece table or the footnote table is damaged"),
+  )
+
+  file[position] ^= 1
+  scenarios.run(main, autostart: false, files: [("old", file)], () => {
+    for command in edit_commands + ["show old", "before old", "after old", "clean old new"] {
+      expect run_command(command) == refusal(message)
+    }
+
+    expect bytes_of("old") == file and read_file_bytes("new") is none
+  })
+}
+
 type Mode = Int where 0 <= it <= 0o7777
 
 fn on_machine<T>(work: fn() -> T fails io.Error) -> T {
