@@ -127,12 +127,13 @@ pub fn recover(file: [u8]) -> Recovered {
   claim if succeeds { damaged_records_in(file) == result.damaged_records }
 
   tables = read_tables(file)
+  damaged_records = tables.damaged_records()
   formats = tables.formats()
   proof layout.pieces_are_sound(file, tables.layout())
   (unattached, body_size) = read_footnote_texts(file, tables, formats)
   body = read_text(file, tables.pieces[..body_size], formats)
   proof parts_make_the_bill(file, tables.layout(), body, unattached)
-  Recovered { bill: attach_footnotes(body, unattached), damaged_records: tables.damaged_records() }
+  Recovered { bill: attach_footnotes(body, unattached), damaged_records }
 }
 
 // Returns the footnotes by the file positions of their references, and how many pieces are left.
