@@ -15,11 +15,19 @@ None.
    in neither wording.
 7. No command loses what a file already holds: an edit appends, all or nothing, and a new file never
    replaces an old one.
-8. `show`, `before`, `after` and `clean` never exit with 0 on a file that has a damaged formatting
-   record, which is one that's spoiled or cut off.
+8. `show`, `before`, `after`, `clean` and `salvage` never exit with 0 on a file that has a damaged
+   formatting record, which is one that's spoiled or cut off.
 9. A file that's made from a private FILE or SOURCE is never open to other users.
 10. `show`, `before`, `after`, `clean` and the edits refuse a file whose header, piece table,
-    footnote table or live text is damaged.
+    footnote table or live text is damaged. `salvage` refuses all that they do, except a damaged
+    piece, which is one whose text fails its checksum.
+11. Damaged text never passes as sound: every character that `salvage` gives from a damaged piece is
+    marked, and it doesn't exit with 0. `create` and the edits refuse text that still has the marks.
+12. `salvage` gives every character of every sound piece, in its true order and with its exact
+    formatting, and every footnote at its own reference.
+13. `salvage` takes no text from outside the pieces, where the deleted words lie.
+14. From a file that `show` can read, `salvage` and then `create` make the same bytes as `clean`.
+15. `create`, `clean` and the edits leave no piece longer than 512 bytes.
 
 ## Other rules that a user would notice
 - `before` and `after` drop characters and nothing else, so a plain space on each side of a dropped
@@ -42,3 +50,10 @@ None.
 - The number of damaged records is printed without commas, as `inspect` prints its own count.
 - `damage` refuses a record that overlaps another, since the other might then be believed.
 - The format's positions have 32 bits, so a save whose text would pass 4 GiB is refused.
+- A long piece is cut from its start, into pieces that are as long as whole characters allow.
+- `salvage` refuses what damage to the text can't explain: a two-byte piece of an odd size, a
+  reference in the middle of a pair of bytes, and half a character in a piece whose checksum is right.
+- A refusal names `salvage` only if the fault that it reports is a damaged piece. `inspect` never does.
+- A bare `[!` or `!]` is reported ahead of any other mistake in the marks of that text or phrase.
+- With `--text`, 0 or a negative N is a byte in no piece, so `damage` exits with 1 and not 2.
+- `damage --text` takes a piece that's already damaged, so flipping the same byte again mends it.
