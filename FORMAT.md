@@ -24,7 +24,7 @@ after the last byte, and checksums are CRC-32.
 
 Pieces are in reading order: the body's, and then each footnote's in the footnote table's order. A
 piece holds one or more whole characters, lies between the header and the tables, and overlaps no
-other.
+other. It may be of any size, though this program saves none that's longer than 512 bytes.
 
 | Footnote | Bytes |
 |-|-|

@@ -7,6 +7,9 @@ import ./span { Span, are_apart, depth }
 
 pub const record_size = 13
 
+// One bad byte puts its whole piece in doubt, so no longer piece is saved. Any size is read.
+const max_saved_size = 512
+
 pub data Piece { span: Span, encoding: Encoding }
 
 // A character's place is a piece that has just that character.
@@ -66,7 +69,8 @@ pub spec fn is_place(file: [u8], piece: Piece) -> Bool {
   place_at(file, piece, piece.span.start) == piece
 }
 
-// Joins each piece to the one before it, where it carries on from there in the same encoding.
+// Joins each piece to the one before it, where it carries on from there in the same encoding and
+// there's room for all of it.
 pub fn joined(parts: [Piece]) -> List<Piece> {
   claim is_joined_from(result, parts) and result.size <= parts.size
   claim every at: u32 { depth(spans_of(result), at) == depth(spans_of(parts), at) }
@@ -76,7 +80,8 @@ pub fn joined(parts: [Piece]) -> List<Piece> {
     proof one_more_part(pieces, parts[..index], part)
     if pieces.last() is some(last)
         and last.span.end == part.span.start
-        and last.encoding == part.encoding {
+        and last.encoding == part.encoding
+        and part.span.end - last.span.start <= max_saved_size {
       pieces[pieces.size - 1] = Piece { ..part, span: Span { ..part.span, start: last.span.start } }
     } else {
       pieces.push(part)
