@@ -41,13 +41,14 @@ fn is_disputed(run: Run, formats: FormatTable) -> Bool { formats.format_at(run.s
 
 fn byte_range(span: Span) -> Text { "bytes {span.start}..{span.end}" }
 
-pub type Refusal = no_record(Ordinal) | disputed(Ordinal)
+pub type Refusal = no_record(Ordinal) | disputed(Ordinal) | no_piece(Int)
 
 Refusal is Shown {
   fn text(self) -> LogLine {
     match self {
       :no_record(number) => "there's no formatting record {number}"
       :disputed(number) => "record {number} overlaps another, which might be believed without it"
+      :no_piece(position) => "byte {position} is in no piece"
     }
   }
 }
@@ -59,5 +60,16 @@ pub fn damaged(take file: List<u8>, number: Ordinal) -> List<u8> {
   if record is some(run) and is_disputed(run, tables.formats()) { fail Refusal.disputed(number) }
   start = tables.runs_start + (number - 1) * format_table.record_size
   file[start..start + format_table.record_size].fill(0)
+  file
+}
+
+// Flips the lowest bit of a byte that's in a piece.
+pub fn with_damaged_text(take file: List<u8>, position: Int) -> List<u8> {
+  pieces = reader.read_tables(file).pieces
+  if not pieces.any(record => record.piece.span.start <= position < record.piece.span.end) {
+    fail Refusal.no_piece(position)
+  }
+
+  file[position] ^= 1
   file
 }

@@ -114,3 +114,17 @@ test "damage makes its record's passage uncertain, and changes nothing else" (
     expect reader.read_bill(worn).body == expected
   }
 }
+
+test "damage to the text flips one bit, and only of a byte that's in a piece" {
+  file = file_of("XabXXc\u{0}X", [piece(37, 39, :two_bytes), piece(33, 35)])
+  for position in -1..=file.size {
+    if position is 33 | 34 | 37 | 38 {
+      var expected = copy file
+      expected[position] ^= 1
+      expect with_damaged_text(file, position) == expected
+      expect with_damaged_text(expected, position) == file
+    } else {
+      expect with_damaged_text(file, position) fails Refusal.no_piece(_)
+    }
+  }
+}

@@ -31,7 +31,7 @@ type Command =
   | underline(file: cli.File, phrase: Text, Scope)  // underline words
   | plain(file: cli.File, phrase: Text, Scope)  // make words plain, even if they were uncertain
   | inspect(file: cli.File)  // list the file's pieces, footnotes and formatting records
-  | damage(file: cli.File, record: Ordinal, out: cli.File)  // copy it, spoiling a formatting record
+  | damage(file: cli.File, n: Int, out: cli.File, Damage)  // copy it, spoiling formatting record N
 
 data Scope {
   nth: Ordinal?,       // use the phrase's Nth occurrence
@@ -46,6 +46,10 @@ data Insertion {
 }
   where before is none or after is none, "give --before or --after, but not both",
     nth is none or before is not none or after is not none, "--nth needs --before or --after"
+
+data Damage {
+  text: Bool,  // flip the lowest bit of the text's byte at position N instead
+}
 
 Command is cli.Cli
 Scope is cli.Cli { nth as "--nth N", footnote as "--footnote N" }
@@ -98,7 +102,11 @@ fn main() -> u8 {
 
   command = cli.read<Command>("oldbill") catch e { return cli.report(e) }
   outcome = run(command) catch e {
-    report("{e}")
+    match e {
+      cli.Error(mistake) => return cli.report(mistake)
+      else => report("{e}")
+    }
+
     :refused
   }
 
@@ -113,7 +121,7 @@ fn run(command: Command) -> Outcome {
     :after(file) => print_wording(load(file.path()), :after)
     :clean(file, out) => clean(file.path(), out.path())
     :inspect(file) => inspect(file.path())
-    :damage(file, record, out) => damage(file.path(), record, out.path())
+    :damage(file, number, out, options) => damage(file.path(), site(number, options), out.path())
     :insert(file, text, options) => {
       inserted = markup.parse_bill(argument_text(text))
       save_edit(file.path(), :insert(inserted, spot(options)), options.footnote)
@@ -140,6 +148,11 @@ fn spot(options: Insertion) -> Spot {
   if options.before is some(phrase) { return :before(target(phrase, options.nth)) }
   if options.after is some(phrase) { return :after(target(phrase, options.nth)) }
   :end
+}
+
+fn site(number: Int, options: Damage) -> Site {
+  if options.text { return :text_byte(number) }
+  :record(Ordinal.of(number) else fail cli.invalid("oldbill", "N: has to be 1 or more"))
 }
 
 fn save_edit(file: Path, change: Edit, footnote: Ordinal?) -> Outcome {
@@ -215,9 +228,16 @@ fn inspect(file: Path) -> Outcome {
   :done
 }
 
-fn damage(file: Path, record: Ordinal, out: Path) -> Outcome {
+type Site = record(Ordinal) | text_byte(Int)
+
+fn damage(file: Path, site: Site, out: Path) -> Outcome {
   Source { contents, is_private } = read_source(file)
-  save_new(out, anatomy.damaged(contents, record), is_private)
+  worn = match site {
+    :record(number) => anatomy.damaged(contents, number)
+    :text_byte(position) => anatomy.with_damaged_text(contents, position)
+  }
+
+  save_new(out, worn, is_private)
   :done
 }
 

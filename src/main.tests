@@ -386,6 +386,20 @@ test "damage outside the formatting table is refused, with no other message" wit
   })
 }
 
+test "damage counts bytes with --text, and records without it" with scenarios {
+  with_bill(() => {
+    expect run_command("damage bill 49 worn --text") == CommandResult {}
+    expect bytes_of("worn") == bytes_of("bill").replace("is ten", "is tdn")
+    for position in [0, 31, bytes_of("bill").size, (1 << 32) + 49] {
+      expect run_command("damage bill {position} new --text")
+        == refusal("byte {position} is in no piece")
+    }
+
+    expect run_command("damage bill 0 new").exit_code == 2
+    expect read_file_bytes("new") is none
+  })
+}
+
 type Mode = Int where 0 <= it <= 0o7777
 
 fn on_machine<T>(work: fn() -> T fails io.Error) -> T {
@@ -407,6 +421,7 @@ fn with_each_copier(scene: fn(Str, Path)) {
   (command, source) = each<(Text, Path)>(
     ("clean bill copies/new", "bill"),
     ("damage bill 1 copies/new", "bill"),
+    ("damage bill 32 copies/new --text", "bill"),
     ("create copies/new draft", "draft"),
   )
 
