@@ -400,6 +400,28 @@ test "damage counts bytes with --text, and records without it" with scenarios {
   })
 }
 
+test "text that still has the marks of damage can't get into a file" with scenarios {
+  advice = "[! and !] mark damaged text, so proofread the passage and remove the marks"
+  with_bill(() => {
+    original = bytes_of("bill")
+    write_file("salvaged", "The fee is\n[![-tdn-]!] dollars.\n")
+    expect run_command("create new salvaged") == refusal("{advice}, on line 2, column 1")
+    for command in [
+      "insert bill",
+      "insert bill x --before",
+      "insert bill x --after",
+      "delete bill",
+      "strike bill",
+      "underline bill",
+      "plain bill",
+    ] {
+      expect run_command("{command} 'fee!]'") == refusal("{advice}, on line 1, column 4")
+    }
+
+    expect bytes_of("bill") == original and read_file_bytes("new") is none
+  })
+}
+
 type Mode = Int where 0 <= it <= 0o7777
 
 fn on_machine<T>(work: fn() -> T fails io.Error) -> T {

@@ -32,6 +32,7 @@ pub fn as_text(bytes: [u8]) -> Str { bytes.utf8() else fail NotUtf8 {} }
 pub fn parse_bill(source: Str) -> Bill {
   claim if succeeds { result.is_typed() }
 
+  refuse_damage_marks(source)
   var input = scan.new(source)
   var body = List<Character>(), footnotes = List<List<Character>>()
   var open_marks = List<OpenMark>(), format = Format.plain
@@ -90,6 +91,7 @@ pub fn parse_bill(source: Str) -> Bill {
 pub type Symbol = letter(Char) | reference(Int)
 
 pub fn parse_phrase(source: Str) -> List<Symbol> {
+  refuse_damage_marks(source)
   var input = scan.new(source), symbols = List<Symbol>()
   loop {
     offset = input.offset()
@@ -102,6 +104,21 @@ pub fn parse_phrase(source: Str) -> List<Symbol> {
 
   if symbols.is_empty() { fail input.error("a phrase can't be empty") }
   symbols
+}
+
+// `salvage` puts damaged text between `[!` and `!]`, and in a file it would pass as sound. This
+// looks ahead, so that a mistake in some other mark can't hide the need to proofread.
+fn refuse_damage_marks(source: Str) {
+  var is_escaped = false
+  for offset, byte in source.bytes {
+    next = source.get(offset + 1)
+    if not is_escaped and (byte, next) is ('[', some('!')) | ('!', some(']')) {
+      message = "[! and !] mark damaged text, so proofread the passage and remove the marks"
+      fail scan.new(source).error_at(offset, message)
+    }
+
+    is_escaped = byte == '\\' and not is_escaped
+  }
 }
 
 // A footnote's text starts plain. Only its reference has the format of the text around it.

@@ -86,3 +86,30 @@ test "a refusal to nest two marks names only the marks that were typed" {
   if answer.contains("uncertain") { expect [outer, inner].has(:uncertain) }
   if answer.contains("a footnote") { expect [outer, inner].has(:footnote) }
 }
+
+fn phrase_refusal(source: Str) -> Text? {
+  _ = parse_phrase(source) catch e { return "{e.line}:{e.column} {e.message}" }
+  none
+}
+
+const proofread = "[! and !] mark damaged text, so proofread the passage and remove the marks"
+
+test "the first mark of damage is refused, ahead of any other mistake" {
+  (source, place) = each<(Text, Text)>(
+    ("a\n§ [!b!]", "2:3"),
+    ("a!] [!", "1:2"),
+    ("a[^[!b!]^]", "1:4"),
+    ("[-te-][![-n-]!]", "1:7"),
+    (`-] \x [!`, "1:7"),
+    (`\\[!`, "1:3"),
+    (`\[!]`, "1:3"),
+  )
+
+  expect reprinted(source) == "{place} {proofread}"
+  expect phrase_refusal(source) == "{place} {proofread}"
+}
+
+test "an escaped mark of damage is ordinary text" {
+  expect reprinted(`\[!a!\] \\\[! [\u{21}] [-!-]`) == `\[!a!\] \\\[! \[!\] [-!-]` + "\n"
+  expect parse_phrase(`\[!\]`) == [:letter('['), :letter('!'), :letter(']')]
+}
