@@ -25,6 +25,7 @@ type Command =
   | before(file: cli.File)  // print the wording before amendment
   | after(file: cli.File)  // print the wording after amendment
   | clean(file: cli.File, out: cli.File)  // write a new file without the drafting history
+  | salvage(file: cli.File, out: cli.File?)  // give the bill as text for create, even if damaged
   | insert(file: cli.File, text: Text, Insertion)  // add marked text, at the end unless told where
   | delete(file: cli.File, phrase: Text, Scope)  // take words out of the draft altogether
   | strike(file: cli.File, phrase: Text, Scope)  // strike words, which stay in the bill
@@ -120,6 +121,7 @@ fn run(command: Command) -> Outcome {
     :before(file) => print_wording(load(file.path()), :before)
     :after(file) => print_wording(load(file.path()), :after)
     :clean(file, out) => clean(file.path(), out.path())
+    :salvage(file, out) => salvage(file.path(), out?.path())
     :inspect(file) => inspect(file.path())
     :damage(file, number, out, options) => damage(file.path(), site(number, options), out.path())
     :insert(file, text, options) => {
@@ -220,6 +222,19 @@ spec fn is_clean_file_of(file: Path, saved: [u8]) -> Bool {
   any read_source(from) returned source {
     from == file and saved == writer.clean_file(reader.read_bill(source.contents))
   }
+}
+
+fn salvage(file: Path, out: Path?) -> Outcome {
+  Source { contents, is_private } = read_source(file)
+  recovered = reader.recover(contents)
+  text = printing.source_text(recovered.bill)
+  if out is some(path) {
+    save_new(path, text, is_private)
+  } else {
+    io.with_stdout(print => print(text))
+  }
+
+  report_doubts(recovered)
 }
 
 fn inspect(file: Path) -> Outcome {

@@ -306,7 +306,7 @@ test "damaged records add one line and exit code 3 to what the same bill gives w
   (file, damaged) = worn_file(records, cut)
   sound = writer.clean_file(reader.read_bill(file))
   scenarios.run(main, autostart: false, files: [("old", file), ("sound", sound)], () => {
-    for command in ["show @", "before @", "after @", "clean @ @.tidy"] {
+    for command in ["show @", "before @", "after @", "salvage @", "clean @ @.tidy"] {
       usual = run_command(command.replace("@", "sound"))
       expect not usual.stderr.contains("damaged")
       expect run_command(command.replace("@", "old")) == CommandResult {
@@ -422,6 +422,31 @@ test "text that still has the marks of damage can't get into a file" with scenar
   })
 }
 
+test "salvage prints or saves text from which create makes the clean file" with scenarios {
+  with_bill(() => {
+    edit_bill(`delete bill '\n'`)
+    expect run_command("salvage bill") == CommandResult { stdout: draft.trim_suffix("\n") }
+    expect run_command("salvage bill text") == CommandResult {}
+    expect bytes_of("text") == draft.trim_suffix("\n").bytes
+    expect run_command("create new text") == CommandResult {}
+    expect run_command("clean bill tidy") == CommandResult {}
+    expect bytes_of("new") == bytes_of("tidy")
+  })
+}
+
+test "salvage never replaces a file" with scenarios {
+  with_bill(() => {
+    name = each("bill", "draft")
+    original = bytes_of(name)
+    expect run_command("salvage bill {name}") == refusal("\"{name}\": it already exists")
+    expect bytes_of(name) == original
+  })
+}
+
+test "salvaged text is written whole or not at all" with scenarios {
+  with_bill(() => check_all_or_nothing("salvage bill text"))
+}
+
 type Mode = Int where 0 <= it <= 0o7777
 
 fn on_machine<T>(work: fn() -> T fails io.Error) -> T {
@@ -442,6 +467,7 @@ fn modes_of_copies() -> List<Int> {
 fn with_each_copier(scene: fn(Str, Path)) {
   (command, source) = each<(Text, Path)>(
     ("clean bill copies/new", "bill"),
+    ("salvage bill copies/new", "bill"),
     ("damage bill 1 copies/new", "bill"),
     ("damage bill 32 copies/new --text", "bill"),
     ("create copies/new draft", "draft"),

@@ -38,10 +38,10 @@ test "a mistake is reported with its place" {
 
 type Awkward = any_letter(Char) | mark_letter(u8)
 
-// Tried with the characters that marks are made of, so that text often looks like a mark.
-test "printed text reads back as the same characters" (text: List<(Awkward, Format)>) {
-  lookalikes = `[]{}-+?^\1nu`.char_list() + ['\r', '\n']
-  var body = text.map(((choice, format)) => {
+// It favors the characters that marks are made of, so that the text often looks like a mark.
+fn awkward_text(text: [(Awkward, Format)]) -> List<Character> {
+  lookalikes = `[]{}-+?^!\1nu`.char_list() + ['\r', '\n']
+  text.map(((choice, format)) => {
     letter = match choice {
       :any_letter(other) => other
       :mark_letter(index) => lookalikes[Int(index) % lookalikes.size]
@@ -49,9 +49,23 @@ test "printed text reads back as the same characters" (text: List<(Awkward, Form
 
     Character { glyph: :letter(letter), format }
   })
+}
 
+test "printed text reads back as the same characters" (text: List<(Awkward, Format)>) {
+  var body = awkward_text(text)
   body.push(Character { glyph: :letter('\n') })
   expect parse_bill(marked_text(Bill(body, []))).body == body
+}
+
+test "so does a bill's source text, with its footnote" (
+  before: List<(Awkward, Format)>,
+  format: Format,
+  footnote: List<(Awkward, Format)>,
+  after: List<(Awkward, Format)>,
+) {
+  body = awkward_text(before) + [Character { glyph: :reference, format }] + awkward_text(after)
+  bill = Bill(body, [awkward_text(footnote)])
+  expect parse_source(printing.source_text(bill)) == bill
 }
 
 expect parse_phrase(`a[^12]\[`) == [:letter('a'), :reference(12), :letter('[')]

@@ -1,6 +1,6 @@
 // Prints a bill as text with marks. The bill's own brackets and backslashes are escaped, so any
 // bare bracket in the output is part of a mark.
-import ./bill { Bill, Character, Format }
+import ./bill { Bill, Character, Format, count_references }
 
 table opening(format: Format) -> Str {
   :plain                 => ""
@@ -36,12 +36,7 @@ pub fn marked_text(bill: Bill) -> Text {
 fn add_passages(edit out: Text, text: [Character]) {
   var format = Format.plain, references = 0
   for character in text {
-    if character.format != format {
-      out.add(closing(format))
-      format = character.format
-      out.add(opening(format))
-    }
-
+    change_format(edit out, edit format, character.format)
     match character.glyph {
       :letter(letter) => add_letter(edit out, letter)
       :reference => {
@@ -52,6 +47,41 @@ fn add_passages(edit out: Text, text: [Character]) {
   }
 
   out.add(closing(format))
+}
+
+// Returns the bill as `create` reads it, with each footnote in place.
+pub fn source_text(bill: Bill) -> Text {
+  var out = ""
+  add_source(edit out, bill.body, bill.footnotes)
+  out
+}
+
+fn add_source(edit out: Text, text: [Character], footnotes: [List<Character>]) {
+  proved require count_references(text) == footnotes.size
+  proved require footnotes.all(footnote => count_references(footnote) == 0)
+
+  var format = Format.plain, references = 0
+  for character in text {
+    change_format(edit out, edit format, character.format)
+    match character.glyph {
+      :letter(letter) => add_letter(edit out, letter)
+      :reference => {
+        out.add("[^")
+        add_source(edit out, footnotes[references], [])
+        out.add("^]")
+        references += 1
+      }
+    }
+  }
+
+  out.add(closing(format))
+}
+
+fn change_format(edit out: Text, edit current: Format, next: Format) {
+  if next == current { return }
+  out.add(closing(current))
+  out.add(opening(next))
+  current = next
 }
 
 fn add_letter(edit out: Text, letter: Char) {
