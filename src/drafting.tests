@@ -242,7 +242,7 @@ fn Session.check(self) {
 
   // The model has forgotten all that was deleted, so the clean file has to have done so too.
   expect writer.clean_file(recovered) == writer.clean_file(bill_of(@model))
-  expect markup.parse_source(printing.source_text(recovered)) == bill_of(@model)
+  expect markup.parse_source(printing.source_text(recovered, _ => false)) == bill_of(@model)
 }
 
 fn run_session(take session: Session, steps: [Step]) {

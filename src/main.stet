@@ -13,6 +13,7 @@ import ./layout { damaged_records_in }
 import ./markup
 import ./printing
 import ./reader { Recovered }
+import ./salvaging
 import ./search { Ordinal, Target }
 import ./wording { Version, wording }
 import ./writer
@@ -226,15 +227,22 @@ spec fn is_clean_file_of(file: Path, saved: [u8]) -> Bool {
 
 fn salvage(file: Path, out: Path?) -> Outcome {
   Source { contents, is_private } = read_source(file)
-  recovered = reader.recover(contents)
-  text = printing.source_text(recovered.bill)
+  salvaged = salvaging.salvage(contents)
+  text = printing.source_text(salvaged.recovered.bill, each => salvaged.is_damaged(each))
   if out is some(path) {
     save_new(path, text, is_private)
   } else {
     io.with_stdout(print => print(text))
   }
 
-  report_doubts(recovered)
+  match salvaged.damaged.size {
+    0 => {}
+    1 => report("1 piece of text is damaged")
+    else => report("{salvaged.damaged.size} pieces of text are damaged")
+  }
+
+  outcome = report_doubts(salvaged.recovered)
+  if salvaged.damaged.is_empty() { outcome } else { :in_doubt }
 }
 
 fn inspect(file: Path) -> Outcome {

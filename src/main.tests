@@ -3,6 +3,7 @@ import server/scenarios {
   CommandResult, check_all_or_nothing, check_concurrent, main_host, read_file_bytes, run_command,
   write_file,
 }
+import codec
 import file_details
 import sim
 import ./samples
@@ -445,6 +446,68 @@ test "salvage never replaces a file" with scenarios {
 
 test "salvaged text is written whole or not at all" with scenarios {
   with_bill(() => check_all_or_nothing("salvage bill text"))
+}
+
+const one_piece = "oldbill: 1 piece of text is damaged\n"
+
+test "a damaged piece is salvaged between marks, and its footnote is still sound" with scenarios {
+  fee = `The fee is [-ten-]{+twenty+} dollars.[^Set in [-1974-]{+1981+}.^]` + "\n"
+  scenarios.run(main, autostart: false, () => {
+    expect run_command("create fee", input: fee) == CommandResult {}
+    expect run_command("salvage fee") == CommandResult { stdout: fee }
+    expect run_command("damage fee 44 worn --text") == CommandResult {}
+
+    text = "[!{fee.replace("ten", "tdn")}!]"
+    expect run_command("salvage worn")
+      == CommandResult { exit_code: 3, stdout: text, stderr: one_piece }
+    expect run_command("salvage worn text") == CommandResult { exit_code: 3, stderr: one_piece }
+    expect bytes_of("text") == text.bytes
+    expect run_command("salvage worn text") == refusal(`"text": it already exists`)
+  })
+}
+
+fn from_hex(lines: [Text]) -> List<u8> { codec.from_hex(lines.join("")) else panic("it's hex") }
+
+test "consecutive damaged pieces share their marks, and formatting closes around them"
+    with scenarios {
+  // The deleted word SECRET lies between two of its pieces.
+  file = from_hex([
+    "4f4c4442494c4c316500000004000000010000000600000069642f7a0259041a20646f6c6c6172732e235365",
+    "7420696e20313935322e2020202020206e7477696e7479534543524554202054686520616e6e75616c20746f",
+    "6c6c20697320746520202020204b000000600000000121552f113c000000430000000167626662200000002a",
+    "00000001666665642a00000036000000016e02057d2900000001000000480000005e0000000059130f382000",
+    "00002a000000003f4564153d00000045000000025814785e5e0000006500000001704270543c0000003d0000",
+    "00013755692b2a0000003900000000562f546f",
+  ])
+
+  scenarios.run(main, autostart: false, files: [("old", file)], () => {
+    expect run_command("salvage old") == CommandResult {
+      exit_code: 3,
+      stdout: `The annual toll is [-te-][![-n-]{+twinty+} dollars.[^Set in 1952.^]!]`,
+      stderr: "oldbill: 2 pieces of text are damaged\n",
+    }
+  })
+}
+
+test "salvage warns of damaged pieces, then damaged records, then uncertainty" with scenarios {
+  // Its footnote has half a character, and the second of its two formatting records is cut off.
+  file = from_hex([
+    "4f4c4442494c4c315600000002000000010000000200000068706d4c2f5c2a36202020202020202020202020",
+    "202053656374696f6e2035302069732072657065616c65642e0253006500650020d8a700200034002e002e00",
+    "000046000000011647642e4600000056000000026668656745000000010000002000000046000000001a5f09",
+    "1e",
+  ])
+
+  scenarios.run(main, autostart: false, files: [("old", file), ("cut", cut_short(file, 1))], () => {
+    expect run_command("salvage old") == CommandResult {
+      exit_code: 3,
+      stdout: "Section 50 is repealed.[^[![?See\u{fffd}§ 4.?]!]^]",
+      stderr: one_piece + one_damaged + "oldbill: the formatting of 8 characters is uncertain\n",
+    }
+
+    expect run_command("salvage cut").stdout
+      == "[?Section 50 is repealed.[^[![?See\u{fffd}§ 4.?]!]^]?]"
+  })
 }
 
 type Mode = Int where 0 <= it <= 0o7777

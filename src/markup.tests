@@ -65,7 +65,7 @@ test "so does a bill's source text, with its footnote" (
 ) {
   body = awkward_text(before) + [Character { glyph: :reference, format }] + awkward_text(after)
   bill = Bill(body, [awkward_text(footnote)])
-  expect parse_source(printing.source_text(bill)) == bill
+  expect parse_source(printing.source_text(bill, _ => false)) == bill
 }
 
 expect parse_phrase(`a[^12]\[`) == [:letter('a'), :reference(12), :letter('[')]

@@ -49,25 +49,37 @@ fn add_passages(edit out: Text, text: [Character]) {
   out.add(closing(format))
 }
 
-// Returns the bill as `create` reads it, with each footnote in place.
-pub fn source_text(bill: Bill) -> Text {
+// Returns the bill as `create` reads it, with each footnote in place. Damaged characters go between
+// `[!` and `!]`, which `create` refuses.
+pub fn source_text(bill: Bill, is_damaged: fn(Character) -> Bool) -> Text {
   var out = ""
-  add_source(edit out, bill.body, bill.footnotes)
+  add_source(edit out, bill.body, bill.footnotes, is_damaged)
   out
 }
 
-fn add_source(edit out: Text, text: [Character], footnotes: [List<Character>]) {
+fn add_source(
+  edit out: Text,
+  text: [Character],
+  footnotes: [List<Character>],
+  is_damaged: fn(Character) -> Bool,
+) {
   proved require count_references(text) == footnotes.size
   proved require footnotes.all(footnote => count_references(footnote) == 0)
 
-  var format = Format.plain, references = 0
+  var format = Format.plain, in_damage = false, references = 0
   for character in text {
+    if is_damaged(character) != in_damage {
+      change_format(edit out, edit format, :plain)
+      out.add(if in_damage { "!]" } else { "[!" })
+      in_damage = not in_damage
+    }
+
     change_format(edit out, edit format, character.format)
     match character.glyph {
       :letter(letter) => add_letter(edit out, letter)
       :reference => {
         out.add("[^")
-        add_source(edit out, footnotes[references], [])
+        add_source(edit out, footnotes[references], [], is_damaged)
         out.add("^]")
         references += 1
       }
@@ -75,6 +87,7 @@ fn add_source(edit out: Text, text: [Character], footnotes: [List<Character>]) {
   }
 
   out.add(closing(format))
+  if in_damage { out.add("!]") }
 }
 
 fn change_format(edit out: Text, edit current: Format, next: Format) {

@@ -126,7 +126,10 @@ pub fn recover(file: [u8]) -> Recovered {
   claim if succeeds { result.bill.is_stored_in(file) }
   claim if succeeds { damaged_records_in(file) == result.damaged_records }
 
-  tables = read_tables(file)
+  recover_with(file, read_tables(file))
+}
+
+pub fn recover_with(file: [u8], take tables: Tables) -> Recovered {
   damaged_records = tables.damaged_records()
   formats = tables.formats()
   proof layout.pieces_are_sound(file, tables.layout())
