@@ -106,6 +106,7 @@ fn main() -> u8 {
   outcome = run(command) catch e {
     match e {
       cli.Error(mistake) => return cli.report(mistake)
+      reader.Unreadable(:damaged_piece(_)) => report("{e}, so use `salvage` to get what's left")
       else => report("{e}")
     }
 

@@ -371,8 +371,8 @@ test "damage outside the formatting table is refused, with no other message" wit
   var file = cut_short(writer.clean_file(markup.parse_bill("a[^b^]")), 1)
   (position, message) = each<(Int, Text)>(
     (8, "the header is damaged"),
-    (32, "the text in bytes 32..34 is damaged"),
-    (34, "the text in bytes 34..35 is damaged"),
+    (32, "the text in bytes 32..34 is damaged, so use `salvage` to get what's left"),
+    (34, "the text in bytes 34..35 is damaged, so use `salvage` to get what's left"),
     (35, "the piece table or the footnote table is damaged"),
     (file.size - 1, "the piece table or the footnote table is damaged"),
   )
@@ -507,6 +507,27 @@ test "salvage warns of damaged pieces, then damaged records, then uncertainty" w
 
     expect run_command("salvage cut").stdout
       == "[?Section 50 is repealed.[^[![?See\u{fffd}§ 4.?]!]^]?]"
+  })
+}
+
+test "salvage refuses any other fault just as show does, and writes nothing" with scenarios {
+  sound = writer.clean_file(markup.parse_bill("a[^b^]"))
+  var file = anatomy.with_damaged_text(sound, 32)
+  match each(0..5) {
+    0 => file[0] ^= 1
+    1 => file[8] ^= 1
+    2 => file[35] ^= 1
+    3 => file[35 + 2 * 13] ^= 1
+    else => file = samples.file_of([0, 0xd8], [samples.piece(32, 34, :two_bytes)])
+  }
+
+  scenarios.run(main, autostart: false, files: [("old", file)], () => {
+    refused = run_command("show old")
+    expect refused.exit_code == 1
+      and refused.stdout == ""
+      and not refused.stderr.contains("salvage")
+    expect run_command("salvage old") == refused and run_command("salvage old text") == refused
+    expect read_file_bytes("text") is none
   })
 }
 

@@ -12,7 +12,14 @@ import ./layout { Layout, damaged_records_in, has_text, is_text_at, layout_of }
 import ./piece_table { Piece, is_whole_from, pieces_of, places_from, places_in }
 import ./span { Span }
 
-pub type Unreadable = not_a_bill | header | tables | footnotes | text(Span)
+// A damaged piece fails its checksum. One with a partial character couldn't be read even as saved.
+pub type Unreadable =
+  | not_a_bill
+  | header
+  | tables
+  | footnotes
+  | damaged_piece(Span)
+  | partial_character(Span)
 
 Unreadable is Shown {
   fn text(self) -> LogLine {
@@ -21,7 +28,8 @@ Unreadable is Shown {
       :header => "the header is damaged"
       :tables => "the piece table or the footnote table is damaged"
       :footnotes => "the footnote table doesn't match the text"
-      :text(span) => "the text in bytes {span.start}..{span.end} is damaged"
+      :damaged_piece(span) | :partial_character(span) =>
+        "the text in bytes {span.start}..{span.end} is damaged"
     }
   }
 }
@@ -284,7 +292,7 @@ fn read_piece(
   }
 
   piece = record.piece
-  bytes = record.text_in(file) else fail Unreadable.text(piece.span)
+  bytes = record.text_in(file) else fail Unreadable.damaged_piece(piece.span)
   var start = piece.span.start
   spec var places = List<Piece>()
   while start < piece.span.end {
@@ -294,7 +302,7 @@ fn read_piece(
 
     prove bytes[start - piece.span.start..] == file[start..piece.span.end]
     decoded = encoding.first_letter(bytes[start - piece.span.start..], piece.encoding)
-      else fail Unreadable.text(piece.span)
+      else fail Unreadable.partial_character(piece.span)
     span = Span { start, end: start + decoded.size }
     text.push(Character {
       glyph: :letter(decoded.letter),
