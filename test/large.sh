@@ -41,3 +41,24 @@ code=0
 "$PROGRAM" show worn > out 2> err || code=$?
 test "$code" = 3
 test "$(grep -cF '[?ten?]' out)" = 1
+
+"$PROGRAM" salvage bill text
+cmp draft text
+
+# Zeroes one sector of the text, and then all that follows it up to the tables.
+dd if=/dev/zero of=tidy bs=512 seek=1 count=1 conv=notrunc 2> err
+code=0
+"$PROGRAM" salvage tidy > out 2> err || code=$?
+test "$code" = 3
+test "$(cat err)" = 'oldbill: 2 pieces of text are damaged'
+tail -n "$((sections - 10))" draft > rest
+tail -n "$((sections - 10))" out | cmp rest -
+
+tables_at=$(od -An -tu4 -j8 -N4 tidy)
+dd if=/dev/zero of=tidy bs=512 seek=1 count="$((tables_at / 512 - 1))" conv=notrunc 2> err
+code=0
+"$PROGRAM" salvage tidy > out 2> err || code=$?
+test "$code" = 3
+pieces=$("$PROGRAM" inspect tidy | grep -c ', damaged$')
+test "$(cat err)" = "oldbill: $pieces pieces of text are damaged"
+test "$(tr -cd '^' < out | wc -c)" = "$((2 * sections))"

@@ -15,8 +15,9 @@ check_copies() (
     "$PROGRAM" clean "bill$suffix" tidy
     "$PROGRAM" damage "bill$suffix" 1 worn
     "$PROGRAM" create new "draft$suffix"
-    for copy in tidy worn new; do expect_mode "$3" "$copy"; done
-    rm -f tidy worn new
+    "$PROGRAM" salvage "bill$suffix" text
+    for copy in tidy worn new text; do expect_mode "$3" "$copy"; done
+    rm -f tidy worn new text
   done
 )
 
