@@ -120,22 +120,26 @@ pub spec fn Layout.gives_bill(self, file: [u8], bill: Bill) -> Bool {
   }
 }
 
-pub proof fn pieces_are_sound(file: [u8], found: Layout) {
+// The pieces lie after the header and inside the file, and none overlaps another.
+pub spec fn are_well_placed(records: [Record], file: [u8]) -> Bool {
+  are_apart(piece_table.spans_of(pieces_of(records)))
+    and every record in records { lies_in_text(record, file.size) }
+}
+
+pub proof fn pieces_are_well_placed(file: [u8], found: Layout) {
   require layout_of(file) == found
-  claim are_apart(piece_table.spans_of(pieces_of(found.pieces)))
-  claim every record in found.pieces { record.piece.span.start >= 32 }
+  claim are_well_placed(found.pieces, file)
 }
 
 // No two characters of the body begin at the same position.
 pub proof fn body_is_apart(file: [u8], found: Layout) {
-  require layout_of(file) == found
+  require are_well_placed(found.pieces, file)
     and found.first_piece(0) >= 0
     and are_whole(file, pieces_of(found.pieces))
   claim every i, a in found.body_places(file) {
     every j, b in found.body_places(file) { i == j or a.span.start != b.span.start }
   }
 
-  pieces_are_sound(file, found)
   pieces = pieces_of(found.pieces[..found.first_piece(0)])
   spans = piece_table.spans_of(found.body_places(file))
   prove every at: u32 { span.depth(spans, at) <= 1 } by {

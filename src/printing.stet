@@ -67,7 +67,9 @@ fn add_source(
   proved require footnotes.all(footnote => count_references(footnote) == 0)
 
   var format = Format.plain, in_damage = false, references = 0
-  for character in text {
+  for index, character in text {
+    invariant references == count_references(text[..index])
+
     if is_damaged(character) != in_damage {
       change_format(edit out, edit format, :plain)
       out.add(if in_damage { "!]" } else { "[!" })

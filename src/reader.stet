@@ -134,16 +134,25 @@ pub fn recover(file: [u8]) -> Recovered {
   claim if succeeds { result.bill.is_stored_in(file) }
   claim if succeeds { damaged_records_in(file) == result.damaged_records }
 
-  recover_with(file, read_tables(file))
+  tables = read_tables(file)
+  proof layout.pieces_are_well_placed(file, tables.layout())
+  recover_with(file, tables)
 }
 
+// Takes only the text from the file, and all else from these tables.
 pub fn recover_with(file: [u8], take tables: Tables) -> Recovered {
+  proved require layout.are_well_placed(tables.pieces, file)
+  claim succeeds == (old tables).layout().is_readable(file)
+  claim if succeeds { (old tables).layout().gives_bill(file, result.bill) }
+  claim if succeeds { result.bill.is_stored_in(file) }
+  claim if succeeds { result.damaged_records == (old tables).damaged_records() }
+
   damaged_records = tables.damaged_records()
   formats = tables.formats()
-  proof layout.pieces_are_sound(file, tables.layout())
   (unattached, body_size) = read_footnote_texts(file, tables, formats)
   body = read_text(file, tables.pieces[..body_size], formats)
   proof parts_make_the_bill(file, tables.layout(), body, unattached)
+  _ = take tables  // They can be large, so they're freed before the bill is put together.
   Recovered { bill: attach_footnotes(body, unattached), damaged_records }
 }
 

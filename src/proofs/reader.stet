@@ -1,7 +1,7 @@
 // Why the bill that's put together is the one that the layout gives.
 part of reader
 
-spec fn Tables.layout(self) -> Layout {
+pub spec fn Tables.layout(self) -> Layout {
   Layout { pieces: @pieces, footnotes: @footnotes, runs: @runs }
 }
 
@@ -168,7 +168,7 @@ proof fn parts_make_the_bill(
   body: [Character],
   texts: Map<u32, List<Character>>,
 ) {
-  require layout_of(file) == found
+  require layout.are_well_placed(found.pieces, file)
     and can_read_rows(file, found, 0)
     and has_text(file, found.pieces)
   require found.gives_text(file, found.body_places(file), body)
@@ -189,7 +189,6 @@ proof fn parts_make_the_bill(
   }
 
   size = found.first_piece(0)
-  layout.pieces_are_sound(file, found)
   layout.body_is_apart(file, found)
   references_are_found(file, found, body, texts)
   text_is_stored(body, file, found.pieces[..size])

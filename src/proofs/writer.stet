@@ -194,6 +194,7 @@ proof fn reads_back(
   found = layout.layout_of(file) else return
   places_are_read(whole, file, found, characters, body, notes)
   prove layout.present(found.runs) == runs
+  layout.pieces_are_well_placed(file, found)
   layout.body_is_apart(file, found)
   rows_are_found(footnotes, whole.body, body)
   prove found.is_readable(file)
