@@ -69,11 +69,16 @@ pub spec fn is_place(file: [u8], piece: Piece) -> Bool {
   place_at(file, piece, piece.span.start) == piece
 }
 
+pub spec fn are_short(pieces: [Piece]) -> Bool {
+  every piece in pieces { piece.span.end - piece.span.start <= 512 }
+}
+
 // Joins each piece to the one before it, where it carries on from there in the same encoding and
 // there's room for all of it.
 pub fn joined(parts: [Piece]) -> List<Piece> {
   claim is_joined_from(result, parts) and result.size <= parts.size
   claim every at: u32 { depth(spans_of(result), at) == depth(spans_of(parts), at) }
+  claim if are_short(parts) { are_short(result) }
 
   var pieces = List<Piece>()
   for index, part in parts {

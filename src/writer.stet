@@ -24,10 +24,16 @@ pub spec fn has_room(size: Int, bill: Bill) -> Bool {
   size + 4 * (bill.body.size + bill.footnotes.sum(footnote => footnote.size)) < 1 << 32
 }
 
+spec fn has_short_pieces(file: [u8]) -> Bool {
+  layout.layout_of(file) is some(found)
+    and piece_table.are_short(piece_table.pieces_of(found.pieces))
+}
+
 // Returns a file that has this bill and no history.
 pub fn clean_file(bill: Bill) -> List<u8> {
   claim if succeeds { reader.read_bill(result).reads_like(bill) }
   claim if succeeds { damaged_records_in(result) == 0 }
+  claim if succeeds { has_short_pieces(result) }
   claim if has_room(32, bill) { succeeds }
 
   fast_save(List.filled(header.size, u8(0)), bill.retyped())
@@ -49,6 +55,7 @@ pub fn fast_save(take file: List<u8>, bill: Bill) -> List<u8> {
   claim if succeeds { result[header.size..].starts_with((old file)[header.size..]) }
   claim if succeeds { reader.read_bill(result).reads_like(bill) }
   claim if succeeds { damaged_records_in(result) == 0 }
+  claim if succeeds { has_short_pieces(result) }
   claim if has_room(old file.size, bill) { succeeds }
 
   var runs = List<Run>(), footnotes = List<Footnote>()
@@ -64,6 +71,7 @@ pub fn fast_save(take file: List<u8>, bill: Bill) -> List<u8> {
     invariant runs.size
       == bill.body.size + bill.footnotes[..notes.size].sum(footnote => footnote.size)
     invariant pieces.size <= runs.size and file.size <= old file.size + 4 * runs.size
+    invariant piece_table.are_short(pieces)
 
     if character.glyph is not :reference { continue }
     places = store(edit file, edit runs, bill.footnotes[footnotes.size])
