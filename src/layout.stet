@@ -40,6 +40,12 @@ pub spec fn damaged_records_in(file: [u8]) -> Int? {
   counted - (try layout_of(file)).runs.count(run => run is not none)
 }
 
+// Of the pieces, this many have text that fails its checksum.
+pub spec fn damaged_pieces_in(file: [u8]) -> Int? {
+  opaque
+  (try layout_of(file)).pieces.count(record => not record.is_intact(file))
+}
+
 pub spec fn lies_in_text(record: Record, tables_at: Int) -> Bool {
   32 <= record.piece.span.start and record.piece.span.end <= tables_at
 }

@@ -9,7 +9,7 @@ import unix { ProcessControl }
 import ./anatomy
 import ./bill { Bill }
 import ./edits { Edit, Spot }
-import ./layout { damaged_records_in }
+import ./layout { damaged_pieces_in, damaged_records_in }
 import ./markup
 import ./printing
 import ./reader { Recovered }
@@ -93,11 +93,18 @@ spec fn has_seen_only_public_files() -> Bool {
 }
 
 fn main() -> u8 {
-  // No command that recovers a bill passes a file with a damaged formatting record as sound.
+  // No command that recovers a bill passes a damaged formatting record or piece as sound.
   claim after cli.read<Command>(_, _, _, _, _) returned command {
-    if result == 0 and command is :show(file) | :before(file) | :after(file) | :clean(file, _) {
+    if result == 0
+        and command is :show(file)
+          | :before(file)
+          | :after(file)
+          | :clean(file, _)
+          | :salvage(file, _) {
       any read_source(from) returned source {
-        from == file.path() and damaged_records_in(source.contents) == 0
+        from == file.path()
+          and damaged_records_in(source.contents) == 0
+          and damaged_pieces_in(source.contents) == 0
       }
     }
   }

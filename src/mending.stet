@@ -9,6 +9,7 @@ const replacement_character = 0xfffd
 // `references` has the positions that the footnote table gives.
 pub fn mend(edit file: [u8], piece: Piece, references: Set<u32>) {
   require piece.span.end <= file.size
+  claim every at in 0..file.size { piece.span.has(at) or file[at] == (old file)[at] }
 
   // This comes first, since a reference's bytes may have become half of a surrogate pair.
   restore_references(edit file, piece, references)

@@ -133,6 +133,7 @@ pub fn recover(file: [u8]) -> Recovered {
 
   claim if succeeds { result.bill.is_stored_in(file) }
   claim if succeeds { damaged_records_in(file) == result.damaged_records }
+  claim if succeeds { layout.damaged_pieces_in(file) == 0 }
 
   tables = read_tables(file)
   proof layout.pieces_are_well_placed(file, tables.layout())
@@ -146,6 +147,11 @@ pub fn recover_with(file: [u8], take tables: Tables) -> Recovered {
   claim if succeeds { (old tables).layout().gives_bill(file, result.bill) }
   claim if succeeds { result.bill.is_stored_in(file) }
   claim if succeeds { result.damaged_records == (old tables).damaged_records() }
+  claim if succeeds {
+    every at: u32 {
+      result.bill.count_stored_at(at) == records_at(old tables.pieces, at)
+    }
+  }
 
   damaged_records = tables.damaged_records()
   formats = tables.formats()

@@ -1,30 +1,128 @@
 // Reads what's left of a bill whose text is damaged.
+part proofs/salvaging
+
 import crc
-import ./bill { Character }
+import ./bill { Bill, Character }
+import ./layout { Layout, are_well_placed, damaged_records_in, layout_of }
 import ./mending
+import ./piece_table { Record, are_whole, pieces_of }
 import ./reader { Recovered }
 import ./span { Span }
 
 // `damaged` has the bytes of each piece whose text fails its checksum, in file order.
 pub type Salvaged { pub readonly recovered: Recovered, pub readonly damaged: List<Span> }
+  claim every i in 0..@damaged.size {
+    every j in i + 1..@damaged.size { @damaged[i].end <= @damaged[j].start }
+  }
 
 pub fn Salvaged.is_damaged(self, character: Character) -> Bool {
+  claim result
+    == (character.stored is some(place) and @damaged.any(span => span.overlaps(place.span)))
+
   place = character.stored else return false
   index = @damaged.partition_point(span => span.end <= place.span.start)
   @damaged.get(index) is some(span) and span.overlaps(place.span)
 }
 
+spec fn damaged_spans(file: [u8], records: [Record]) -> [Span] {
+  records.filter(record => not record.is_intact(file)).map(record => record.piece.span)
+}
+
+spec fn keeps_sound_pieces(mended: [u8], file: [u8], records: [Record]) -> Bool {
+  mended.size == file.size and every record in records {
+    Span { start, end } = record.piece.span
+    if record.is_intact(file) { mended[start..end] == file[start..end] }
+  }
+}
+
+// The bill is just what FORMAT.md gives for the file's own tables and sound pieces, along with some
+// text in place of each damaged piece's.
+spec fn is_left_of(bill: Bill, file: [u8], found: Layout) -> Bool {
+  any mended: List<u8> {
+    keeps_sound_pieces(mended, file, found.pieces)
+      and are_whole(mended, pieces_of(found.pieces))
+      and found.gives_bill(mended, bill)
+  }
+}
+
 // The usual reader takes over once the damaged pieces are mended, and refuses any other fault.
 pub fn salvage(take file: List<u8>) -> Salvaged {
-  var tables = reader.read_tables(file), damaged = List<Span>()
+  claim if succeeds {
+    layout_of(old file) is some(found) and is_left_of(result.recovered.bill, old file, found)
+  }
+
+  // Each byte of each piece is in one character, and no other byte is in any.
+  claim if succeeds and layout_of(old file) is some(found) {
+    every at: u32 {
+      result.recovered.bill.count_stored_at(at)
+        == found.pieces.count(record => record.piece.span.has(at))
+    }
+  }
+
+  // A character counts as damaged just if it has a byte of a piece that fails its checksum.
+  claim if succeeds and layout_of(old file) is some(found) {
+    every character: Character {
+      if character.stored is some(place) {
+        result.is_damaged(character) == any record in found.pieces {
+          not record.is_intact(old file) and record.piece.span.overlaps(place.span)
+        }
+      }
+    }
+  }
+
+  claim if succeeds { layout.damaged_pieces_in(old file) == result.damaged.size }
+  claim if succeeds {
+    damaged_records_in(old file) == result.recovered.damaged_records
+  }
+
+  claim if layout_of(old file) is some(found) and found.is_readable(old file) {
+    succeeds and found.gives_bill(old file, result.recovered.bill)
+  }
+
+  var tables = reader.read_tables(file)
+  spec saved = tables.layout()
+  proof layout.pieces_are_well_placed(file, saved)
   references = Set.of(tables.footnotes.map(footnote => footnote.reference))
-  for edit record in tables.pieces {
+  var damaged = mend_pieces(edit file, edit tables.pieces, references)
+  damaged.sort_by(span => span.start)
+  proof span.apart_in_pairs(damaged)
+  proof sorted_spans_are_the_damage(damaged, old file, saved.pieces)
+
+  spec resummed = tables.layout()
+  recovered = reader.recover_with(file, tables)
+  proof new_checksums_give_the_same_bill(recovered.bill, old file, saved, file, resummed)
+  Salvaged { recovered, damaged }
+}
+
+// Mends each damaged piece and gives it a checksum to match. Returns those pieces' bytes.
+fn mend_pieces(edit file: [u8], edit records: [Record], references: Set<u32>) -> List<Span> {
+  proved require are_well_placed(records, file)
+  claim pieces_of(records) == pieces_of(old records) and are_well_placed(records, file)
+  claim keeps_sound_pieces(file, old file, old records)
+  claim result == damaged_spans(old file, old records) and span.are_apart(result)
+  claim if result.is_empty() { file == old file and records == old records }
+
+  proof span.apart_in_pairs(piece_table.spans_of(pieces_of(records)))
+  var damaged = List<Span>()
+  for index in 0..records.size {
+    invariant file.size == old file.size and records.size == old records.size
+    invariant every i in 0..records.size { records[i].piece == (old records)[i].piece }
+    invariant every i, record in old records {
+      Span { start, end } = record.piece.span
+      if i >= index or record.is_intact(old file) {
+        records[i] == record and file[start..end] == (old file)[start..end]
+      }
+    }
+
+    invariant damaged == damaged_spans(old file, (old records)[..index])
+    invariant if damaged.is_empty() { file == old file and records == old records }
+
+    edit record = records[index]
     if record.text_in(file) is not none { continue }
     mending.mend(edit file, record.piece, references)
     record.checksum = crc.crc32(0, file[record.piece.span.start..record.piece.span.end])
     damaged.push(record.piece.span)
   }
 
-  damaged.sort_by(span => span.start)
-  Salvaged { recovered: reader.recover_with(file, tables), damaged }
+  damaged
 }

@@ -184,7 +184,9 @@ proof fn parts_make_the_bill(
     if found.is_readable(file)
         and is_attached(whole, body, texts)
         and is_made_of(whole, body, texts) {
-      found.gives_bill(file, whole) and whole.is_stored_in(file)
+      found.gives_bill(file, whole)
+        and whole.is_stored_in(file)
+        and every at: u32 { whole.count_stored_at(at) == records_at(found.pieces, at) }
     }
   }
 
