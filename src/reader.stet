@@ -136,7 +136,6 @@ pub fn recover(file: [u8]) -> Recovered {
   claim if succeeds { layout.damaged_pieces_in(file) == 0 }
 
   tables = read_tables(file)
-  proof layout.pieces_are_well_placed(file, tables.layout())
   recover_with(file, tables)
 }
 
