@@ -1,7 +1,9 @@
 # Notes
 
 ## Open questions
-None.
+- Should `changes` list a line that only may be changed, because its formatting is uncertain? Its
+  ticket names just struck and underlined characters. For now it does (rule 18), since leaving the
+  line out, or printing `No changes.`, would guess that it's plain, against rule 5.
 
 ## Rules that must always hold
 1. The bill reads in its true order, whatever order its pieces were saved in.
@@ -15,12 +17,12 @@ None.
    in neither wording.
 7. No command loses what a file already holds: an edit appends, all or nothing, and a new file never
    replaces an old one.
-8. `show`, `before`, `after`, `clean` and `salvage` never exit with 0 on a file that has a damaged
-   formatting record, which is one that's spoiled or cut off.
+8. `show`, `before`, `after`, `changes`, `clean` and `salvage` never exit with 0 on a file that has a
+   damaged formatting record, which is one that's spoiled or cut off.
 9. A file that's made from a private FILE or SOURCE is never open to other users.
-10. `show`, `before`, `after`, `clean` and the edits refuse a file whose header, piece table,
-    footnote table or live text is damaged. `salvage` refuses all that they do, except a damaged
-    piece, which is one whose text fails its checksum.
+10. `show`, `before`, `after`, `changes`, `clean` and the edits refuse a file whose header, piece
+    table, footnote table or live text is damaged. `salvage` refuses all that they do, except a
+    damaged piece, which is one whose text fails its checksum.
 11. Damaged text never passes as sound: every character that `salvage` gives from a damaged piece is
     marked, and it doesn't exit with 0. `create` and the edits refuse text that still has the marks.
 12. `salvage` gives every character of every sound piece, in its true order and with its exact
@@ -28,12 +30,19 @@ None.
 13. `salvage` takes no text from outside the pieces, where the deleted words lie.
 14. From a file that `show` can read, `salvage` and then `create` make the same bytes as `clean`.
 15. `create`, `clean` and the edits leave no piece longer than 512 bytes.
+16. `changes` lists every struck or underlined character once, with its own marks, under the right
+    line number. It lists every line of a footnote whose reference is struck or underlined.
+17. `changes` gives the same list for a draft and for its clean copy.
+18. `changes` never passes uncertain text as unchanged. It lists each line that has an uncertain
+    character, and every line of a footnote whose reference is uncertain, and doesn't exit with 0.
 
 ## Other rules that a user would notice
 - `before` and `after` drop characters and nothing else, so a plain space on each side of a dropped
   word leaves two spaces.
 - A footnote is in the wording before or after only if its reference is, and each wording numbers
   its footnotes from 1. Formatting a reference doesn't format the footnote's text.
+- For `changes`, only U+000A ends a line. A lone CR, a form feed or U+2028 doesn't.
+- An empty line of a footnote that's listed whole keeps the space after its colon.
 - Inserted text has only the formatting of its own marks, and takes none from its neighbors.
 - An uncertain passage can't be struck or underlined until `plain` has reset it.
 - A phrase is matched exactly, and occurrences that overlap count separately.
