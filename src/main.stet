@@ -25,6 +25,7 @@ type Command =
   | show(file: cli.File)  // print the bill with its marks
   | before(file: cli.File)  // print the wording before amendment
   | after(file: cli.File)  // print the wording after amendment
+  | changes(file: cli.File)  // print the lines that the bill changes
   | clean(file: cli.File, out: cli.File)  // write a new file without the drafting history
   | salvage(file: cli.File, out: cli.File?)  // give the bill as text for create, even if damaged
   | insert(file: cli.File, text: Text, Insertion)  // add marked text, at the end unless told where
@@ -99,6 +100,7 @@ fn main() -> u8 {
         and command is :show(file)
           | :before(file)
           | :after(file)
+          | :changes(file)
           | :clean(file, _)
           | :salvage(file, _) {
       any read_source(from) returned source {
@@ -129,6 +131,7 @@ fn run(command: Command) -> Outcome {
     :show(file) => print_bill(load(file.path()))
     :before(file) => print_wording(load(file.path()), :before)
     :after(file) => print_wording(load(file.path()), :after)
+    :changes(file) => print_changes(load(file.path()))
     :clean(file, out) => clean(file.path(), out.path())
     :salvage(file, out) => salvage(file.path(), out?.path())
     :inspect(file) => inspect(file.path())
@@ -318,6 +321,13 @@ fn print_bill(recovered: Recovered) -> Outcome {
   claim if succeeds { is_outcome_for(result, recovered) }
 
   io.with_stdout(print => print(printing.marked_text(recovered.bill)))
+  report_doubts(recovered)
+}
+
+fn print_changes(recovered: Recovered) -> Outcome {
+  claim if succeeds { is_outcome_for(result, recovered) }
+
+  io.with_stdout(print => print(printing.changes_text(recovered.bill)))
   report_doubts(recovered)
 }
 

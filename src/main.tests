@@ -72,7 +72,9 @@ test "a damaged formatting table is reported, and the bill is still shown" with 
 test "even one uncertain character is reported, in the body or a footnote" with scenarios {
   with_bill(() => {
     edit_bill("insert bill [?x?]" + each("", " --footnote 1"))
-    ran = run_command(each("show bill", "before bill", "after bill", "clean bill tidy"))
+    ran = run_command(
+      each("show bill", "before bill", "after bill", "changes bill", "clean bill tidy")
+    )
     expect ran.exit_code == 3
       and ran.stderr == "oldbill: the formatting of 1 character is uncertain\n"
   })
@@ -307,7 +309,7 @@ test "damaged records add one line and exit code 3 to what the same bill gives w
   (file, damaged) = worn_file(records, cut)
   sound = writer.clean_file(reader.read_bill(file))
   scenarios.run(main, autostart: false, files: [("old", file), ("sound", sound)], () => {
-    for command in ["show @", "before @", "after @", "salvage @", "clean @ @.tidy"] {
+    for command in ["show @", "before @", "after @", "changes @", "salvage @", "clean @ @.tidy"] {
       usual = run_command(command.replace("@", "sound"))
       expect not usual.stderr.contains("damaged")
       expect run_command(command.replace("@", "old")) == CommandResult {
@@ -379,7 +381,8 @@ test "damage outside the formatting table is refused, with no other message" wit
 
   file[position] ^= 1
   scenarios.run(main, autostart: false, files: [("old", file)], () => {
-    for command in edit_commands + ["show old", "before old", "after old", "clean old new"] {
+    for command in edit_commands
+        + ["show old", "before old", "after old", "changes old", "clean old new"] {
       expect run_command(command) == refusal(message)
     }
 
@@ -528,6 +531,51 @@ test "salvage refuses any other fault just as show does, and writes nothing" wit
       and not refused.stderr.contains("salvage")
     expect run_command("salvage old") == refused and run_command("salvage old text") == refused
     expect read_file_bytes("text") is none
+  })
+}
+
+test "changes lists the same lines for a draft and its clean copy, and leaves them as they are"
+    with scenarios {
+  with_bill(() => {
+    edit_bill(`insert bill 'Title.\n{+Secret.[^hush^]\n+}' --before §`)
+    edit_bill(`delete bill 'Secret.[^1]\n'`)
+    edit_bill("delete bill [^1]")
+    expect run_command("clean bill tidy") == CommandResult {}
+    name = each("bill", "tidy")
+    original = bytes_of(name)
+    expect run_command("changes {name}")
+      == CommandResult { stdout: `2: § 1. The fee is [-ten-]{+twenty+} dollars.` + "\n" }
+    expect bytes_of(name) == original
+  })
+}
+
+test "a bill that changes nothing isn't a failure" with scenarios {
+  source = "The fee is ten dollars.[^Set in 1952.^]\nWrite \\[-so-\\] to strike a word.\n"
+  scenarios.run(main, autostart: false, () => {
+    expect run_command("create same", input: source) == CommandResult {}
+    expect run_command("changes same") == CommandResult { stdout: "No changes.\n" }
+  })
+}
+
+test "a change whose formatting record is lost is still listed, as uncertain" with scenarios {
+  scenarios.run(main, autostart: false, () => {
+    expect run_command("create bill", input: "Title.\nDo [-not -]sue.\n") == CommandResult {}
+    expect run_command("damage bill 2 worn") == CommandResult {}
+    expect run_command("changes worn") == CommandResult {
+      exit_code: 3,
+      stdout: "2: Do [?not ?]sue.\n",
+      stderr: one_damaged + "oldbill: the formatting of 4 characters is uncertain\n",
+    }
+  })
+}
+
+test "changes is in the help, and refuses what show refuses" with scenarios {
+  with_bill(() => {
+    expect run_command("--help").stdout.contains("\n  changes FILE ")
+    expect run_command("changes").exit_code == 2
+    name = each("missing", "draft", ".")
+    refused = run_command("show {name}")
+    expect refused.exit_code == 1 and run_command("changes {name}") == refused
   })
 }
 

@@ -1,6 +1,7 @@
 // Prints a bill as text with marks. The bill's own brackets and backslashes are escaped, so any
 // bare bracket in the output is part of a mark.
-import ./bill { Bill, Character, Format, count_references }
+import ./bill { Bill, Character, Format, Glyph, count_references }
+import ./changes { ChangedLine }
 
 table opening(format: Format) -> Str {
   :plain                 => ""
@@ -37,16 +38,43 @@ fn add_passages(edit out: Text, text: [Character]) {
   var format = Format.plain, references = 0
   for character in text {
     change_format(edit out, edit format, character.format)
-    match character.glyph {
-      :letter(letter) => add_letter(edit out, letter)
-      :reference => {
-        references += 1
-        out.add("[^{references}]")
-      }
-    }
+    add_glyph(edit out, edit references, character.glyph)
   }
 
   out.add(closing(format))
+}
+
+fn add_glyph(edit out: Text, edit references: Int, glyph: Glyph) {
+  match glyph {
+    :letter(letter) => add_letter(edit out, letter)
+    :reference => {
+      references += 1
+      out.add("[^{references}]")
+    }
+  }
+}
+
+// Returns the lines that the bill changes, each after its number.
+pub fn changes_text(bill: Bill) -> Text {
+  var out = ""
+  for line in changes.changed_lines(bill.body) { add_changed_line(edit out, bill.body, line) }
+  if out.is_empty() { "No changes.\n" } else { out }
+}
+
+// The line stands alone, so its marks close before the printed line ends.
+fn add_changed_line(edit out: Text, text: [Character], line: ChangedLine) {
+  out.add("{line.number}: ")
+  var format = Format.plain, references: Int = line.references_before
+  for character in text[line.start..line.end] {
+    change_format(edit out, edit format, character.format)
+    if character.glyph is not :letter('\n') {
+      add_glyph(edit out, edit references, character.glyph)
+    } else if format is not :plain {
+      out.add(`\n`)
+    }
+  }
+
+  out.add("{closing(format)}\n")
 }
 
 // Returns the bill as `create` reads it, with each footnote in place. Damaged characters go between
