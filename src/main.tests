@@ -536,15 +536,14 @@ test "salvage refuses any other fault just as show does, and writes nothing" wit
 
 test "changes lists the same lines for a draft and its clean copy, and leaves them as they are"
     with scenarios {
+  lines = [`2: § 1. The fee is [-ten-]{+twenty+} dollars.[^1]`, `[^1] 1: Set in [-1974-]{+1996+}.`]
   with_bill(() => {
     edit_bill(`insert bill 'Title.\n{+Secret.[^hush^]\n+}' --before §`)
     edit_bill(`delete bill 'Secret.[^1]\n'`)
-    edit_bill("delete bill [^1]")
     expect run_command("clean bill tidy") == CommandResult {}
     name = each("bill", "tidy")
     original = bytes_of(name)
-    expect run_command("changes {name}")
-      == CommandResult { stdout: `2: § 1. The fee is [-ten-]{+twenty+} dollars.` + "\n" }
+    expect run_command("changes {name}") == CommandResult { stdout: lines.join("\n") + "\n" }
     expect bytes_of(name) == original
   })
 }

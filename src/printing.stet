@@ -1,7 +1,7 @@
 // Prints a bill as text with marks. The bill's own brackets and backslashes are escaped, so any
 // bare bracket in the output is part of a mark.
 import ./bill { Bill, Character, Format, Glyph, count_references }
-import ./changes { ChangedLine }
+import ./changes { ChangedLine, changes_in }
 
 table opening(format: Format) -> Str {
   :plain                 => ""
@@ -56,8 +56,16 @@ fn add_glyph(edit out: Text, edit references: Int, glyph: Glyph) {
 
 // Returns the lines that the bill changes, each after its number.
 pub fn changes_text(bill: Bill) -> Text {
+  changed = changes_in(bill)
   var out = ""
-  for line in changes.changed_lines(bill.body) { add_changed_line(edit out, bill.body, line) }
+  for line in changed.body { add_changed_line(edit out, bill.body, line) }
+  for index, lines in changed.footnotes {
+    for line in lines {
+      out.add("[^{index + 1}] ")
+      add_changed_line(edit out, bill.footnotes[index], line)
+    }
+  }
+
   if out.is_empty() { "No changes.\n" } else { out }
 }
 
