@@ -101,6 +101,10 @@ fn printed_passages(cells: [Cell]) -> Text {
     (text, cells[index].format)
   })
 
+  marked_passages(words)
+}
+
+fn marked_passages(words: [(Text, Format)]) -> Text {
   words
     .chunks_by(word => word.1)
     .map(passage => marked(passage.map(word => word.0).join(""), passage[0].1))
@@ -113,6 +117,36 @@ fn printed_bill(cells: [Cell]) -> Text {
   if not notes.is_empty() { parts.push("\n[Footnotes]") }
   for index, cell in notes { parts.push("[^{index + 1}] {printed_passages(cell.note)}") }
   parts.filter(part => not part.is_empty()).map(part => "{part.trim_suffix("\n")}\n").join("")
+}
+
+// Each line that `changes` lists of these cells. A cell is on the line after the line ends before
+// it.
+fn listed_lines(cells: [Cell], is_whole: Bool) -> List<Text> {
+  var lines = Map<Int, List<(Text, Format)>>()
+  for index, cell in cells {
+    text: Text = match cell.letter {
+      none => "[^{cells[..index + 1].count(other => other.letter is none)}]"
+      some('\n') => if cell.format is :plain { "" } else { `\n` }
+      some(letter) => escaped(letter)
+    }
+
+    number = 1 + cells[..index].count(other => other.letter == '\n')
+    lines.get_or_insert(number, []).push((text, cell.format))
+  }
+
+  lines.retain((_, words) => is_whole or words.any(word => word.1 is not :plain))
+  lines.map((number, words) => "{number}: {marked_passages(words)}\n")
+}
+
+fn listed_changes(cells: [Cell]) -> Text {
+  var lines = listed_lines(cells, is_whole: false)
+  for index, reference in cells.filter(cell => cell.letter is none) {
+    for line in listed_lines(reference.note, is_whole: reference.format is not :plain) {
+      lines.push("[^{index + 1}] {line}")
+    }
+  }
+
+  if lines.is_empty() { "No changes.\n" } else { lines.join("") }
 }
 
 // Names these cells as a user would: by their words, and by which occurrence they are.
@@ -237,6 +271,7 @@ fn Session.check(self) {
   recovered = reader.read_bill(@file)
   expect recovered.retyped() == bill_of(@model)
   expect printing.marked_text(recovered) == printed_bill(@model)
+  expect printing.changes_text(recovered) == listed_changes(@model)
   expect wording(recovered, :before).retyped() == bill_of(without(@model, has_underline))
   expect wording(recovered, :after).retyped() == bill_of(without(@model, has_strikeout))
 

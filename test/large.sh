@@ -23,6 +23,11 @@ grep -qF '[-§ 7. The-] “filing' out
 grep -qxF '[^9] Set in {+1974+}.' out
 grep -qxF "[^$sections] hush" out
 
+# Each section is a changed line, and so is one footnote.
+{ head -n "$sections" out | awk '{ print NR ": " $0 }'; echo '[^9] 1: Set in {+1974+}.'; } > lines
+"$PROGRAM" changes bill > out
+cmp lines out
+
 "$PROGRAM" plain bill '§ 7. The'
 "$PROGRAM" plain bill 1974 --footnote 9
 "$PROGRAM" delete bill "scandalous[^$sections] "
