@@ -71,6 +71,8 @@ pub fn changes_text(bill: Bill) -> Text {
 
 // The line stands alone, so its marks close before the printed line ends.
 fn add_changed_line(edit out: Text, text: [Character], line: ChangedLine) {
+  proved require line.start <= line.end <= text.size
+
   out.add("{line.number}: ")
   var format = Format.plain, references: Int = line.references_before
   for character in text[line.start..line.end] {
