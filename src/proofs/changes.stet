@@ -63,9 +63,11 @@ proof fn like_texts_have_the_same_lines(
   }
 
   prove every line in other_lines { lines.has(line) } by {
+    // The same holds the other way around.
     changed_line_is_listed(line, lines, text, is_all_changed)
   }
 
+  // Both lists have the same lines, and both are in order.
   same_members_sorted(lines, other_lines, (a, b) => a.start < b.start)
 }
 
@@ -78,13 +80,4 @@ proof fn changed_line_is_listed(
   require are_changed_lines(lines, text, is_all_changed) and line.is_line_of(text)
   require is_all_changed or any i in line.start..line.end { is_marked(text[i]) }
   claim lines.has(line)
-
-  prove if is_all_changed or is_marked(text[line.start]) {
-    any other in lines { other.has(line.start) }
-  }
-
-  prove any other in lines { other.start < line.end and line.start < other.end }
-  prove every other in lines {
-    if other.start < line.end and line.start < other.end { other == line }
-  }
 }
