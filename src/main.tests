@@ -578,6 +578,44 @@ test "changes is in the help, and refuses what show refuses" with scenarios {
   })
 }
 
+fn unfinished_warning(start: Int, end: Int) -> Text {
+  "oldbill: bytes {start}..{end} follow the last complete save, so later edits may be missing\n"
+}
+
+test "a bill whose last save never finished doesn't pass as the latest" with scenarios {
+  scenarios.run(main, autostart: false, () => {
+    expect run_command("create bill", input: "Employers shall not sue.\n") == CommandResult {}
+    earlier = bytes_of("bill")
+    edit_bill("strike bill 'not '")
+    write_file("bill", earlier[..32] + bytes_of("bill")[32..])
+    expect run_command("changes bill") == CommandResult {
+      exit_code: 3,
+      stdout: "No changes.\n",
+      stderr: unfinished_warning(83, 135),
+    }
+
+    expect run_command("inspect bill").stdout.lines().last_items(2)
+      == ["  1: bytes 32..57, plain", "After the last complete save: bytes 83..135"]
+  })
+}
+
+test "nor does one whose last save has its text but no tables" with scenarios {
+  file = from_hex([
+    "4f4c4442494c4c315800000001000000000000000100000034597649561a2b7c787878787878787878787878",
+    "7878784561636820656d706c6f796572207368616c6c206e6f74207375652e78787878787878787878787878",
+    "2f0000004b000000014f4315282b0000004b00000000193f2361204e6f72207368616c6c206120756e696f6e",
+    "2e",
+  ])
+
+  scenarios.run(main, autostart: false, files: [("old", file)], () => {
+    expect run_command("changes old") == CommandResult {
+      exit_code: 3,
+      stdout: "No changes.\n",
+      stderr: unfinished_warning(114, 133),
+    }
+  })
+}
+
 type Mode = Int where 0 <= it <= 0o7777
 
 fn on_machine<T>(work: fn() -> T fails io.Error) -> T {
