@@ -40,6 +40,13 @@ pub spec fn damaged_records_in(file: [u8]) -> Int? {
   counted - (try layout_of(file)).runs.count(run => run is not none)
 }
 
+// Where the formatting table that the header gives would end, if none of it were cut off.
+pub spec fn end_of_save_in(file: [u8]) -> Int? {
+  opaque
+  head = try header.header_in(file)
+  Int(head.tables_at) + 13 * head.piece_count + 8 * head.footnote_count + 13 * head.run_count
+}
+
 // Of the pieces, this many have text that fails its checksum.
 pub spec fn damaged_pieces_in(file: [u8]) -> Int? {
   opaque

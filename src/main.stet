@@ -94,7 +94,8 @@ spec fn has_seen_only_public_files() -> Bool {
 }
 
 fn main() -> u8 {
-  // No command that recovers a bill passes a damaged formatting record or piece as sound.
+  // No command that recovers a bill passes a damaged formatting record or piece as sound, or a save
+  // as the latest when bytes follow it.
   claim after cli.read<Command>(_, _, _, _, _) returned command {
     if result == 0
         and command is :show(file)
@@ -107,6 +108,7 @@ fn main() -> u8 {
         from == file.path()
           and damaged_records_in(source.contents) == 0
           and damaged_pieces_in(source.contents) == 0
+          and layout.end_of_save_in(source.contents) == source.contents.size
       }
     }
   }

@@ -616,6 +616,90 @@ test "nor does one whose last save has its text but no tables" with scenarios {
   })
 }
 
+type Tail = List<u8> where it.size > 0
+
+test "bytes after the last save add a first warning and exit code 3, unless the command fails" (
+  records: List<DrawnRecord>,
+  has_damaged_text: Bool,
+  tail: Tail,
+) with scenarios {
+  var whole = worn_file(records, 0).0
+  if has_damaged_text { whole[33] ^= 1 }
+  file = whole + tail
+  scenarios.run(main, autostart: false, files: [("old", file), ("whole", whole)], () => {
+    for command in [
+      "show @", "before @", "after @", "changes @", "salvage @", "salvage @ @.text",
+      "clean @ @.tidy",
+    ] {
+      var expected = run_command(command.replace("@", "whole"))
+      expect not expected.stderr.contains("complete save")
+      if expected.exit_code != 1 {
+        expected.exit_code = 3
+        expected.stderr = unfinished_warning(whole.size, file.size) + expected.stderr
+      }
+
+      expect run_command(command.replace("@", "old")) == expected
+    }
+
+    expect bytes_of("old.text") == bytes_of("whole.text")
+    expect read_file_bytes("old.tidy") == read_file_bytes("whole.tidy")
+    expect run_command("salvage old whole") == refusal(`"whole": it already exists`)
+
+    listing = run_command("inspect whole").stdout
+    at = listing.find_bytes("Unreadable") else listing.size
+    line = "After the last complete save: bytes {whole.size}..{file.size}\n"
+    expect run_command("inspect old")
+      == CommandResult { stdout: listing[..at] + line + listing[at..] }
+  })
+}
+
+test "even one byte of padding puts a sound bill in doubt, until it's cleaned" with scenarios {
+  with_bill(() => {
+    size = bytes_of("bill").size
+    write_file("bill", bytes_of("bill") + [0])
+    for command in ["show @", "before @", "after @", "changes @", "salvage @", "clean @ tidy"] {
+      ran = run_command(command.replace("@", "bill"))
+      expect ran.exit_code == 3 and ran.stderr == unfinished_warning(size, size + 1)
+    }
+
+    expect run_command("show tidy") == CommandResult { stdout: shown }
+  })
+}
+
+test "each edit that's saved warns of those bytes, keeps them, and ends the warning" (
+  records: List<DrawnRecord>,
+  tail: Tail,
+) with scenarios {
+  (whole, damaged) = worn_file(records, 0)
+  file = whole + tail
+  scenarios.run(main, autostart: false, () => {
+    for command in edit_commands {
+      write_file("old", whole)
+      _ = run_command(command)
+      usual = run_command("show old")
+
+      write_file("old", file)
+      expect run_command(command) == CommandResult {
+        stderr: unfinished_warning(whole.size, file.size) + damage_warning(damaged),
+      }
+
+      expect run_command("show old") == usual and bytes_of("old")[32..].starts_with(file[32..])
+    }
+  })
+}
+
+test "a failure and damage give no warning of those bytes" with scenarios {
+  with_bill(() => {
+    write_file("bill", bytes_of("bill") + [0])
+    expect run_command("delete bill zebra") == refusal("the phrase wasn't found")
+    expect run_command("damage bill 1 worn") == CommandResult {}
+
+    main_host().edit_disk(disk => { disk.free_bytes = 0 })
+    expect run_command("delete bill fee") == refusal(`"bill": the disk is full`)
+    expect run_command("clean bill new") == refusal(`"new": the disk is full`)
+  })
+}
+
 type Mode = Int where 0 <= it <= 0o7777
 
 fn on_machine<T>(work: fn() -> T fails io.Error) -> T {
