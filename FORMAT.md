@@ -43,3 +43,6 @@ The table has as many records as the header counts, unless the file ends first. 
 pieces and cover deleted text. It's believed if it's whole, its checksum is right, its start is
 before its end, its format is one of those four and it overlaps no other such record. A character is
 uncertain unless one believed record covers all of its bytes.
+
+Any bytes after the formatting table are no part of the bill. They may be padding, or a save whose
+header was never written.

@@ -35,6 +35,8 @@
 17. `changes` gives the same list for a draft and for its clean copy.
 18. `changes` never passes uncertain text as unchanged. It lists each line that has an uncertain
     character, and every line of a footnote whose reference is uncertain, and doesn't exit with 0.
+19. `show`, `before`, `after`, `changes`, `clean` and `salvage` never exit with 0 on a file that has
+    bytes after its last complete save. No command guesses at what those bytes hold.
 
 ## Other rules that a user would notice
 - `before` and `after` drop characters and nothing else, so a plain space on each side of a dropped

@@ -32,6 +32,10 @@ pub fn listing(file: [u8]) -> Text {
   }
 
   if tables.lost_runs > 0 { out.add("  and {tables.lost_runs} cut off\n") }
+  if tables.trailing is some(bytes) {
+    out.add("After the last complete save: bytes {bytes.start}..{bytes.end}\n")
+  }
+
   _ = reader.read_bill(file) catch e { out.add("Unreadable: {e}\n") }
   out
 }

@@ -12,7 +12,7 @@ import ./edits { Edit, Spot }
 import ./layout { damaged_pieces_in, damaged_records_in }
 import ./markup
 import ./printing
-import ./reader { Recovered }
+import ./reader { Recovered, Trailing }
 import ./salvaging
 import ./search { Ordinal, Target }
 import ./wording { Version, wording }
@@ -108,7 +108,8 @@ fn main() -> u8 {
         from == file.path()
           and damaged_records_in(source.contents) == 0
           and damaged_pieces_in(source.contents) == 0
-          and layout.end_of_save_in(source.contents) == source.contents.size
+          and layout.end_of_save_in(source.contents) is some(end)
+          and source.contents.size <= end
       }
     }
   }
@@ -174,20 +175,20 @@ fn site(number: Int, options: Damage) -> Site {
 fn save_edit(file: Path, change: Edit, footnote: Ordinal?) -> Outcome {
   proved require change.is_typed()
 
-  // The update may start again or fail, so the warning waits until it's saved.
-  var damaged_records = 0
+  // The update may start again or fail, so the warnings wait until it's saved.
+  var warnings = List<Text>()
   io.update(file, contents => {
     saved = contents else fail io.error(file, :missing)
     edited = with_edit(saved, change, footnote)
-    damaged_records = edited.damaged_before
+    warnings = edited.warnings
     take edited.file
   })
 
-  warn_of_damage(damaged_records)
+  for warning in warnings { report(warning) }
   :done
 }
 
-data Edited { file: List<u8>, damaged_before: Int }
+data Edited { file: List<u8>, warnings: List<Text> }
 
 fn with_edit(saved: [u8], change: Edit, footnote: Ordinal?) -> Edited {
   proved require change.is_typed()
@@ -198,9 +199,10 @@ fn with_edit(saved: [u8], change: Edit, footnote: Ordinal?) -> Edited {
     now.reads_like(edits.edited(reader.read_bill(saved), change, footnote))
   }
 
-  Recovered { bill, damaged_records } = reader.recover(saved)
-  file = writer.fast_save(saved, edits.edited(bill, change, footnote))
-  Edited { file, damaged_before: damaged_records }
+  recovered = reader.recover(saved)
+  warnings = file_warnings(recovered)
+  file = writer.fast_save(saved, edits.edited(take recovered.bill, change, footnote))
+  Edited { file, warnings }
 }
 
 fn create(file: Path, source: Path?) -> Outcome {
@@ -248,14 +250,7 @@ fn salvage(file: Path, out: Path?) -> Outcome {
     io.with_stdout(print => print(text))
   }
 
-  match salvaged.damaged.size {
-    0 => {}
-    1 => report("1 piece of text is damaged")
-    else => report("{salvaged.damaged.size} pieces of text are damaged")
-  }
-
-  outcome = report_doubts(salvaged.recovered)
-  if salvaged.damaged.is_empty() { outcome } else { :in_doubt }
+  report_doubts(salvaged.recovered, damaged_pieces: salvaged.damaged.size)
 }
 
 fn inspect(file: Path) -> Outcome {
@@ -333,32 +328,51 @@ fn print_changes(recovered: Recovered) -> Outcome {
   report_doubts(recovered)
 }
 
-// Even one damaged record or uncertain character keeps a command from passing as a plain success.
+// Even one damaged record, trailing byte or uncertain character keeps a command from passing as a
+// plain success.
 spec fn is_outcome_for(outcome: Outcome, recovered: Recovered) -> Bool {
   has_doubt = recovered.damaged_records != 0
+    or recovered.trailing is not none
     or recovered.bill.body.any(each => each.format is :uncertain)
     or recovered.bill.footnotes.any(footnote => footnote.any(each => each.format is :uncertain))
   outcome == if has_doubt { :in_doubt } else { :done }
 }
 
-fn report_doubts(recovered: Recovered) -> Outcome {
-  claim is_outcome_for(result, recovered)
+fn report_doubts(recovered: Recovered, damaged_pieces: Size = 0) -> Outcome {
+  claim if damaged_pieces > 0 { result is :in_doubt } else { is_outcome_for(result, recovered) }
 
-  warn_of_damage(recovered.damaged_records)
+  var warnings = file_warnings(recovered, damaged_pieces)
   uncertain = recovered.bill.count_uncertain()
   if uncertain > 0 {
-    report("the formatting of {uncertain.with_noun("character", "characters")} is uncertain")
+    warnings.push("the formatting of {uncertain.with_noun("character", "characters")} is uncertain")
   }
 
-  if recovered.damaged_records == 0 and uncertain == 0 { :done } else { :in_doubt }
+  for warning in warnings { report(warning) }
+  if warnings.is_empty() { :done } else { :in_doubt }
 }
 
-fn warn_of_damage(records: Int) {
-  match records {
-    0 => {}
-    1 => report("1 formatting record is damaged")
-    else => report("{records} formatting records are damaged")
+// What's wrong with the file that a bill was read from.
+fn file_warnings(recovered: Recovered, damaged_pieces: Size = 0) -> List<Text> {
+  var warnings = List<Text>()
+  if recovered.trailing is some(Trailing { start, end }) {
+    warnings.push(
+      "bytes {start}..{end} follow the last complete save, so later edits may be missing"
+    )
   }
+
+  match damaged_pieces {
+    0 => {}
+    1 => warnings.push("1 piece of text is damaged")
+    else => warnings.push("{damaged_pieces} pieces of text are damaged")
+  }
+
+  match recovered.damaged_records {
+    0 => {}
+    1 => warnings.push("1 formatting record is damaged")
+    else => warnings.push("{recovered.damaged_records} formatting records are damaged")
+  }
+
+  warnings
 }
 
 fn report(message: Str) { io.print_error("oldbill: {message}") }

@@ -34,6 +34,16 @@ Unreadable is Shown {
   }
 }
 
+// The bytes after the formatting table, which may be a save that never finished. It's not a Span,
+// since it can end past 4 GiB.
+pub data Trailing { start: Size, end: Size }
+
+pub spec fn is_trailing_in(file: [u8], trailing: Trailing?) -> Bool {
+  end_of_save = layout.end_of_save_in(file) else return false
+  bytes = trailing else return file.size <= end_of_save
+  end_of_save == bytes.start and bytes.start < bytes.end and bytes.end == file.size
+}
+
 // The latest save's tables. `runs` has the formatting records that the file has room for, with none
 // for each that's damaged, and `lost_runs` counts the rest.
 pub data Tables {
@@ -42,6 +52,7 @@ pub data Tables {
   runs_start: Size,
   runs: List<Run?>,
   lost_runs: Size,
+  trailing: Trailing?,
 }
 
 pub fn Tables.formats(self) -> FormatTable { FormatTable(@runs.filter_map(run => run)) }
@@ -59,6 +70,7 @@ pub fn read_tables(file: [u8]) -> Tables {
   }
 
   claim if succeeds { damaged_records_in(file) == result.damaged_records() }
+  claim if succeeds { is_trailing_in(file, result.trailing) }
 
   if not header.has_signature(file) { fail Unreadable.not_a_bill }
   head = header.read(file) else fail Unreadable.header
@@ -76,7 +88,10 @@ pub fn read_tables(file: [u8]) -> Tables {
     present,
     index => format_table.read_record(file, runs_start + index * format_table.record_size),
   )
-  Tables { pieces, footnotes, runs_start, runs, lost_runs: head.run_count - present }
+
+  end = runs_start + Int(head.run_count) * format_table.record_size
+  trailing = if end < file.size { Trailing { start: end, end: file.size } } else { none }
+  Tables { pieces, footnotes, runs_start, runs, lost_runs: head.run_count - present, trailing }
 }
 
 fn read_pieces(table: [u8], tables_at: Int) -> List<piece_table.Record> {
@@ -121,7 +136,8 @@ fn read_footnotes(table: [u8]) -> List<Footnote> {
 
 // `damaged_records` counts the formatting records that are spoiled or cut off. Any of them may have
 // contradicted one that's believed, so they put the bill in doubt even if none of it is uncertain.
-pub data Recovered { bill: Bill, damaged_records: Int }
+// So do `trailing` bytes, which may hold later edits.
+pub data Recovered { bill: Bill, damaged_records: Int, trailing: Trailing? }
 
 pub fn read_bill(file: [u8]) -> Bill { recover(file).bill }
 
@@ -134,6 +150,7 @@ pub fn recover(file: [u8]) -> Recovered {
   claim if succeeds { result.bill.is_stored_in(file) }
   claim if succeeds { damaged_records_in(file) == result.damaged_records }
   claim if succeeds { layout.damaged_pieces_in(file) == 0 }
+  claim if succeeds { is_trailing_in(file, result.trailing) }
 
   tables = read_tables(file)
   recover_with(file, tables)
@@ -146,6 +163,7 @@ pub fn recover_with(file: [u8], take tables: Tables) -> Recovered {
   claim if succeeds { (old tables).layout().gives_bill(file, result.bill) }
   claim if succeeds { result.bill.is_stored_in(file) }
   claim if succeeds { result.damaged_records == (old tables).damaged_records() }
+  claim if succeeds { result.trailing == old tables.trailing }
   claim if succeeds {
     every at: u32 {
       result.bill.count_stored_at(at) == records_at(old tables.pieces, at)
@@ -153,12 +171,13 @@ pub fn recover_with(file: [u8], take tables: Tables) -> Recovered {
   }
 
   damaged_records = tables.damaged_records()
+  trailing = tables.trailing
   formats = tables.formats()
   (unattached, body_size) = read_footnote_texts(file, tables, formats)
   body = read_text(file, tables.pieces[..body_size], formats)
   proof parts_make_the_bill(file, tables.layout(), body, unattached)
   _ = take tables  // They can be large, so they're freed before the bill is put together.
-  Recovered { bill: attach_footnotes(body, unattached), damaged_records }
+  Recovered { bill: attach_footnotes(body, unattached), damaged_records, trailing }
 }
 
 // Returns the footnotes by the file positions of their references, and how many pieces are left.

@@ -70,6 +70,7 @@ pub fn salvage(take file: List<u8>) -> Salvaged {
     }
   }
 
+  claim if succeeds { reader.is_trailing_in(old file, result.recovered.trailing) }
   claim if succeeds { layout.damaged_pieces_in(old file) == result.damaged.size }
   claim if succeeds {
     damaged_records_in(old file) == result.recovered.damaged_records

@@ -7,7 +7,7 @@ import ./encoding { Encoding }
 import ./footnote_table { Footnote }
 import ./format_table { Run }
 import ./header { Header }
-import ./layout { Layout, damaged_records_in }
+import ./layout { Layout, damaged_records_in, end_of_save_in }
 import ./piece_table { Piece, holds_letter, is_joined_from }
 import ./reader
 import ./span { Span, depth }
@@ -32,7 +32,10 @@ spec fn has_short_pieces(file: [u8]) -> Bool {
 // Returns a file that has this bill and no history.
 pub fn clean_file(bill: Bill) -> List<u8> {
   claim if succeeds { reader.read_bill(result).reads_like(bill) }
-  claim if succeeds { damaged_records_in(result) == 0 }
+  claim if succeeds {
+    damaged_records_in(result) == 0 and end_of_save_in(result) == result.size
+  }
+
   claim if succeeds { has_short_pieces(result) }
   claim if has_room(32, bill) { succeeds }
 
@@ -54,7 +57,10 @@ pub fn fast_save(take file: List<u8>, bill: Bill) -> List<u8> {
   proved require bill.is_stored_in(file)
   claim if succeeds { result[header.size..].starts_with((old file)[header.size..]) }
   claim if succeeds { reader.read_bill(result).reads_like(bill) }
-  claim if succeeds { damaged_records_in(result) == 0 }
+  claim if succeeds {
+    damaged_records_in(result) == 0 and end_of_save_in(result) == result.size
+  }
+
   claim if succeeds { has_short_pieces(result) }
   claim if has_room(old file.size, bill) { succeeds }
 
@@ -172,7 +178,9 @@ pub fn append_tables(edit file: List<u8>, pieces: [Piece], footnotes: [Footnote]
   claim succeeds
     == [old file.size, pieces.size, footnotes.size, runs.size].all(size => size < 1 << 32)
   claim if succeeds and can_be_tables(pieces, runs, old file.size) {
-    has_tables(file, pieces, footnotes, runs) and damaged_records_in(file) == 0
+    has_tables(file, pieces, footnotes, runs)
+      and damaged_records_in(file) == 0
+      and end_of_save_in(file) == file.size
   }
 
   tables_at = to_u32(file.size)
