@@ -172,6 +172,28 @@ test "an edit that's refused changes nothing" with scenarios {
   })
 }
 
+const splits_a_word = "the phrase's only occurrence splits a word, but --nth 1 picks it anyway"
+
+test "no edit splits a word unless it has --nth" with scenarios {
+  command = each<Text>(
+    "strike bill ten",
+    "delete bill ten",
+    "underline bill writ",
+    "plain bill 0",
+    "insert bill x --before writ",
+    "insert bill x --after ten",
+  ) + each("", " --footnote 1")
+
+  words = "Give written notice in 10 days."
+  scenarios.run(main, autostart: false, () => {
+    expect run_command("create bill", input: "{words}[^{words}^]") == CommandResult {}
+    original = bytes_of("bill")
+    expect run_command(command) == refusal(splits_a_word)
+    expect bytes_of("bill") == original
+    edit_bill("{command} --nth 1")
+  })
+}
+
 test "an edit is saved whole or not at all" with scenarios {
   with_bill(() => check_all_or_nothing("delete bill fee", reads: ["show bill"]))
 }
