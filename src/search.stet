@@ -1,5 +1,6 @@
 // Finds the passage that an edit is about.
 import cost
+import unicode
 import ./bill { Character }
 import ./markup { Symbol }
 import ./matching
@@ -49,7 +50,24 @@ pub spec fn Target.start_in(self, text: [Character]) -> Int? {
 
   starts = starts_below(text, @phrase, text.size - @phrase.size + 1)
   if @nth is some(nth) { return starts.get(nth - 1) }
-  if starts.size == 1 { starts[0] } else { none }
+  [only] = starts else return none
+  if splits_word(text, only, only + @phrase.size) { none } else { only }
+}
+
+// Of two neighbors in one word, just one is in start..end.
+spec fn splits_word(text: [Character], start: Int, end: Int) -> Bool {
+  any i in 1..text.size {
+    (i == start or i == end) and are_in_one_word(text[i - 1], text[i])
+  }
+}
+
+// A change of formatting ends a word, as in `[-ten-]{+twenty+}`.
+fn are_in_one_word(left: Character, right: Character) -> Bool {
+  is_letter_or_digit(left) and is_letter_or_digit(right) and left.format == right.format
+}
+
+fn is_letter_or_digit(character: Character) -> Bool {
+  character.glyph is :letter(letter) and (unicode.is_letter(letter) or unicode.is_digit(letter))
 }
 
 spec fn starts_below(text: [Character], phrase: [Symbol], limit: Int) -> [Int] {
