@@ -37,6 +37,7 @@
     character, and every line of a footnote whose reference is uncertain, and doesn't exit with 0.
 19. `show`, `before`, `after`, `changes`, `clean` and `salvage` never exit with 0 on a file that has
     bytes after its last complete save. No command guesses at what those bytes hold.
+20. Without `--nth`, no edit uses an occurrence that splits a word.
 
 ## Other rules that a user would notice
 - `before` and `after` drop characters and nothing else, so a plain space on each side of a dropped

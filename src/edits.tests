@@ -1,6 +1,8 @@
 import ./markup { parse_bill, parse_phrase }
 
-fn words(phrase: Str) -> Target { Target { phrase: parse_phrase(phrase) } }
+fn words(phrase: Str, nth: Ordinal? = none) -> Target {
+  Target { phrase: parse_phrase(phrase), nth }
+}
 
 fn applied(source: Str, change: Edit, footnote: Ordinal? = none) -> Bill {
   edited(parse_bill(source), change, footnote)
@@ -21,18 +23,22 @@ test "deleting a reference deletes its footnote" {
 }
 
 test "striking keeps the words, and any underline" {
-  expect applied(`ab{+cd+}`, :add_line(:strikeout, words("bc"))) == parse_bill(`a[-b{+c+}-]{+d+}`)
+  expect applied(`ab{+cd+}`, :add_line(:strikeout, words("bc", nth: 1)))
+    == parse_bill(`a[-b{+c+}-]{+d+}`)
   expect applied("a[-b-]", :add_line(:underline, words("ab"))) == parse_bill(`{+a[-b-]+}`)
 }
 
 test "only a reset settles an uncertain passage" {
-  expect applied("a[?bc?]", :add_line(:strikeout, words("ab"))) fails Refusal.uncertain_passage
-  expect applied("[-a-][?bc?]", :make_plain(words("ab"))) == parse_bill("ab[?c?]")
+  expect applied(
+    "a[?bc?]",
+    :add_line(:strikeout, words("ab", nth: 1)),
+  ) fails Refusal.uncertain_passage
+  expect applied("[-a-][?bc?]", :make_plain(words("ab", nth: 1))) == parse_bill("ab[?c?]")
 }
 
 test "a footnote is edited by its number" {
   source = "a[^a^][^ab^]"
-  expect applied(source, :delete(words("a")), 2) == parse_bill("a[^a^][^b^]")
+  expect applied(source, :delete(words("a", nth: 1)), 2) == parse_bill("a[^a^][^b^]")
   expect applied(source, :delete(words("a")), 3) fails Refusal.no_footnote(3)
   expect applied(source, :insert(parse_bill("[^x^]"), :end), 1) fails Refusal.footnote_in_footnote
 }

@@ -224,7 +224,8 @@ test "a damaged passage stays uncertain until its formatting is reset" with scen
     expect run_command("inspect bill").stdout.contains("  2: bytes 48..51, struck\n")
     expect run_command("damage bill 9 worn") == refusal("there's no formatting record 9")
     expect run_command("damage bill 2 worn") == CommandResult {}
-    expect run_command("insert worn - --after 'is t'") == CommandResult { stderr: one_damaged }
+    expect run_command("insert worn - --after 'is t' --nth 1")
+      == CommandResult { stderr: one_damaged }
     warning = "oldbill: the formatting of 3 characters is uncertain\n"
     expect run_command("clean worn tidy") == CommandResult { exit_code: 3, stderr: warning }
     for (command, words) in [("show", `{+twenty+}`), ("before", ""), ("after", "twenty")] {
@@ -290,7 +291,11 @@ test "a record that's cut off is reported too, until the file is edited" with sc
 }
 
 const edit_commands: List<Text> = [
-  "insert old x", "delete old a", "strike old a", "underline old a", "plain old a",
+  "insert old x",
+  "delete old a --nth 1",
+  "strike old a --nth 1",
+  "underline old a --nth 1",
+  "plain old a --nth 1",
 ]
 
 type Offset = u32 where 1 <= it < 8

@@ -10,7 +10,7 @@ pub type Ordinal = Int where it >= 1, "has to be 1 or more"
 // The characters from `start` up to, but not including, `end`.
 pub data Passage { start: Size, end: Size } where start <= end
 
-// `nth` picks one occurrence. Without it, the phrase has to occur just once.
+// `nth` picks one occurrence. Without it, the phrase has to occur just once, and split no word.
 pub data Target { phrase: List<Symbol>, nth: Ordinal? = none }
 
 pub data NoSingleMatch { occurrences: Size, nth: Ordinal? }
@@ -27,6 +27,14 @@ NoSingleMatch is Shown {
     } else {
       "the phrase occurs only {@occurrences} times"
     }
+  }
+}
+
+pub data SplitsWord {}
+
+SplitsWord is Shown {
+  fn text(self) -> LogLine {
+    "the phrase's only occurrence splits a word, but --nth 1 picks it anyway"
   }
 }
 
@@ -83,7 +91,7 @@ pub fn find(text: [Character], target: Target) -> Passage {
   }
 
   // No text or phrase makes the work grow faster than they do.
-  claim cost.steps() <= 30 * (text.size + target.phrase.size + 1)
+  claim cost.steps() <= 30 * (text.size + target.phrase.size) + 300
 
   symbols = symbols_of(text)
   starts = matching.occurrences(symbols, target.phrase)
@@ -94,10 +102,19 @@ pub fn find(text: [Character], target: Target) -> Passage {
 
   if starts.get((target.nth else 1) - 1) is some(start)
       and (starts.size == 1 or target.nth is not none) {
-    return Passage { start, end: start + target.phrase.size }
+    end = start + target.phrase.size
+    if target.nth is none and (is_inside_word(text, start) or is_inside_word(text, end)) {
+      fail SplitsWord {}
+    }
+
+    return Passage { start, end }
   }
 
   fail NoSingleMatch { occurrences: starts.size, nth: target.nth }
+}
+
+fn is_inside_word(text: [Character], at: Int) -> Bool {
+  0 < at < text.size and are_in_one_word(text[at - 1], text[at])
 }
 
 fn symbols_of(text: [Character]) -> List<Symbol> {
