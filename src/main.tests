@@ -194,6 +194,22 @@ test "no edit splits a word unless it has --nth" with scenarios {
   })
 }
 
+const unmarked = "oldbill: some of the new text has no marks, so it counts as existing law\n"
+
+test "plain words that are put inside an underlined passage get a warning" with scenarios {
+  source = `Give written notice of the unpaid {+new toll+} in [-five-]{+10+} days.` + "\n"
+  scenarios.run(main, autostart: false, () => {
+    expect run_command("create bill", input: source) == CommandResult {}
+    expect run_command("strike bill ten") == refusal(splits_a_word)
+    edit_bill("delete bill five")
+    edit_bill("strike bill un --nth 1")
+    expect run_command("insert bill 'big ' --before toll") == CommandResult { stderr: unmarked }
+    expect run_command("show bill") == CommandResult {
+      stdout: `Give written notice of the [-un-]paid {+new +}big {+toll+} in {+10+} days.` + "\n",
+    }
+  })
+}
+
 test "an edit is saved whole or not at all" with scenarios {
   with_bill(() => check_all_or_nothing("delete bill fee", reads: ["show bill"]))
 }
