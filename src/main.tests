@@ -6,6 +6,7 @@ import server/scenarios {
 import codec
 import file_details
 import sim
+import ./bill { Format }
 import ./samples
 
 const draft = `§ 1. The fee is [-ten-]{+twenty+} dollars.[^Set in [-1974-]{+1996+}.^]` + "\n"
@@ -206,6 +207,55 @@ test "plain words that are put inside an underlined passage get a warning" with 
     expect run_command("insert bill 'big ' --before toll") == CommandResult { stderr: unmarked }
     expect run_command("show bill") == CommandResult {
       stdout: `Give written notice of the [-un-]paid {+new +}big {+toll+} in {+10+} days.` + "\n",
+    }
+  })
+}
+
+fn marked(text: Str, format: Format) -> Text {
+  match format {
+    :plain => text
+    :struck => "[-{text}-]"
+    :underlined => "\{+{text}+}"
+    :struck_and_underlined => "\{+[-{text}-]+}"
+    :uncertain => "[?{text}?]"
+  }
+}
+
+// A reference's footnote has text with this format.
+data Inserted { format: Format, footnote: Format? }
+
+test "an insertion warns just if it puts a plain character between two that share a line" (
+  inserted: List<Inserted>,
+  left: Format,
+  right: Format,
+  is_in_footnote: Bool,
+) with scenarios {
+  (a, b) = (marked("(", left), marked(")", right))
+  shares_line = ["-]", "+}"].any(mark => a.contains(mark) and b.contains(mark))
+  is_unmarked = shares_line and inserted.any(each => each.format is :plain)
+  var text = ""
+  for Inserted { format, footnote } in inserted {
+    if footnote is some(own) and not is_in_footnote {
+      text.add(marked("[^{marked("x", own)}^]", format))
+    } else {
+      text.add(marked("x", format))
+    }
+  }
+
+  scenarios.run(main, autostart: false, () => {
+    source = if is_in_footnote { "[-([^{a}{b}^])-]" } else { "{a}{b}" }
+    scope = if is_in_footnote { "--footnote 1" } else { "" }
+    expect run_command("create new", input: source) == CommandResult {}
+    for (spot, is_between) in [
+      ("--after '('", true),
+      ("--before ')'", true),
+      ("--before '('", false),
+      ("--after ')'", false),
+      ("", false),
+    ] {
+      write_file("bill", bytes_of("new"))
+      expect run_command("insert bill '{text}' {spot} {scope}")
+        == CommandResult { stderr: if is_between and is_unmarked { unmarked } else { "" } }
     }
   })
 }
@@ -740,6 +790,18 @@ test "a failure and damage give no warning of those bytes" with scenarios {
     main_host().edit_disk(disk => { disk.free_bytes = 0 })
     expect run_command("delete bill fee") == refusal(`"bill": the disk is full`)
     expect run_command("clean bill new") == refusal(`"new": the disk is full`)
+  })
+}
+
+test "the warning of unmarked text comes last, and only once the edit is saved" with scenarios {
+  whole = anatomy.damaged(writer.clean_file(markup.parse_bill("The [-old toll-].")), 1)
+  scenarios.run(main, autostart: false, files: [("old", whole + [0])], () => {
+    expect run_command("insert old 'big ' --before toll") == CommandResult {
+      stderr: unfinished_warning(whole.size, whole.size + 1) + one_damaged + unmarked,
+    }
+
+    main_host().edit_disk(disk => { disk.free_bytes = 0 })
+    expect run_command("insert old er --after old") == refusal(`"old": the disk is full`)
   })
 }
 
