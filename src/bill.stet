@@ -9,8 +9,8 @@ pub table Format        | label: Str {
   uncertain             | "uncertain"
 }
 
-pub spec fn has_strikeout(format: Format) -> Bool { format is :struck | :struck_and_underlined }
-pub spec fn has_underline(format: Format) -> Bool { format is :underlined | :struck_and_underlined }
+pub fn has_strikeout(format: Format) -> Bool { format is :struck | :struck_and_underlined }
+pub fn has_underline(format: Format) -> Bool { format is :underlined | :struck_and_underlined }
 
 pub type Line = strikeout | underline
 

@@ -90,13 +90,17 @@ spec fn has_edited_footnotes(now: Bill, was: Bill, change: Edit) -> Bool {
   }
 }
 
+// `adds_unmarked_text` means that a plain character was put inside a struck or underlined passage,
+// where it counts as existing law.
+pub data Revision { bill: Bill, adds_unmarked_text: Bool = false }
+
 // Edits the footnote with this number, or else the body.
-pub fn edited(take bill: Bill, change: Edit, footnote: Ordinal?) -> Bill {
+pub fn edited(take bill: Bill, change: Edit, footnote: Ordinal?) -> Revision {
   claim if footnote is none {
     succeeds == can_make(change, old bill.body)
       and if succeeds {
-        is_edited_text(result.body, old bill.body, change)
-          and has_edited_footnotes(result, old bill, change)
+        is_edited_text(result.bill.body, old bill.body, change)
+          and has_edited_footnotes(result.bill, old bill, change)
       }
   }
 
@@ -108,44 +112,44 @@ pub fn edited(take bill: Bill, change: Edit, footnote: Ordinal?) -> Bill {
   }
 
   claim if succeeds and footnote is some(number) {
-    result.body == old bill.body
-      and result.footnotes.size == old bill.footnotes.size
+    result.bill.body == old bill.body
+      and result.bill.footnotes.size == old bill.footnotes.size
       and every i, was in old bill.footnotes {
         if i == number - 1 {
-          is_edited_text(result.footnotes[i], was, change)
+          is_edited_text(result.bill.footnotes[i], was, change)
         } else {
-          result.footnotes[i] == was
+          result.bill.footnotes[i] == was
         }
       }
   }
 
   claim every file: List<u8> {
     if succeeds and (old bill).is_stored_in(file) and change.is_typed() {
-      result.is_stored_in(file)
+      result.bill.is_stored_in(file)
     }
   }
 
   number = footnote else return with_body_edited(bill, change)
   text = bill.footnotes.get(number - 1) else fail Refusal.no_footnote(number)
   changed = with_body_edited(Bill(text, []), change)
-  if not changed.footnotes.is_empty() { fail Refusal.footnote_in_footnote }
-  bill.set_footnote(number - 1, changed.body)
-  bill
+  if not changed.bill.footnotes.is_empty() { fail Refusal.footnote_in_footnote }
+  bill.set_footnote(number - 1, changed.bill.body)
+  Revision { bill, adds_unmarked_text: changed.adds_unmarked_text }
 }
 
-fn with_body_edited(take bill: Bill, change: Edit) -> Bill {
+fn with_body_edited(take bill: Bill, change: Edit) -> Revision {
   claim succeeds == can_make(change, old bill.body)
-  claim if succeeds { is_edited_text(result.body, old bill.body, change) }
-  claim if succeeds { has_edited_footnotes(result, old bill, change) }
+  claim if succeeds { is_edited_text(result.bill.body, old bill.body, change) }
+  claim if succeeds { has_edited_footnotes(result.bill, old bill, change) }
   claim every at: u32 {
     if succeeds and change.is_typed() {
-      result.count_stored_at(at) <= (old bill).count_stored_at(at)
+      result.bill.count_stored_at(at) <= (old bill).count_stored_at(at)
     }
   }
 
   claim every file: List<u8> {
     if succeeds and (old bill).is_stored_in(file) and change.is_typed() {
-      result.is_stored_in(file)
+      result.bill.is_stored_in(file)
     }
   }
 
@@ -157,7 +161,10 @@ fn with_body_edited(take bill: Bill, change: Edit) -> Bill {
         :end => bill.body.size
       }
 
+      adds_unmarked_text =
+        is_inside_change(bill.body, at) and inserted.body.any(each => each.format is :plain)
       bill.splice(at, at, inserted)
+      return Revision { bill, adds_unmarked_text }
     }
     :delete(target) => {
       passage = search.find(bill.body, target)
@@ -173,7 +180,14 @@ fn with_body_edited(take bill: Bill, change: Edit) -> Bill {
     }
   }
 
-  bill
+  Revision { bill }
+}
+
+// The characters on both sides of `at` are struck, or both are underlined.
+fn is_inside_change(text: [Character], at: Size) -> Bool {
+  if at == 0 or at >= text.size { return false }
+  (left, right) = (text[at - 1].format, text[at].format)
+  (has_strikeout(left) and has_strikeout(right)) or (has_underline(left) and has_underline(right))
 }
 
 fn add_line(edit bill: Bill, passage: Passage, line: Line) {

@@ -196,13 +196,17 @@ fn with_edit(saved: [u8], change: Edit, footnote: Ordinal?) -> Edited {
   // An edit loses nothing that the file held, and the file then reads as the edited bill.
   claim if succeeds { result.file[32..].starts_with(saved[32..]) }
   claim if succeeds and reader.read_bill(result.file) returns now {
-    now.reads_like(edits.edited(reader.read_bill(saved), change, footnote))
+    now.reads_like(edits.edited(reader.read_bill(saved), change, footnote).bill)
   }
 
   recovered = reader.recover(saved)
-  warnings = file_warnings(recovered)
-  file = writer.fast_save(saved, edits.edited(take recovered.bill, change, footnote))
-  Edited { file, warnings }
+  var warnings = file_warnings(recovered)
+  revision = edits.edited(take recovered.bill, change, footnote)
+  if revision.adds_unmarked_text {
+    warnings.push("some of the new text has no marks, so it counts as existing law")
+  }
+
+  Edited { file: writer.fast_save(saved, revision.bill), warnings }
 }
 
 fn create(file: Path, source: Path?) -> Outcome {
