@@ -173,6 +173,38 @@ test "an edit that's refused changes nothing" with scenarios {
   })
 }
 
+test "an edit's option that's given twice is a wrong command line" with scenarios {
+  with_bill(() => {
+    original = bytes_of("bill")
+    (options, name) = each<(Text, Text)>(
+      ("--nth 1 --nth 2", "--nth"),
+      ("--nth=1 --footnote 1 --nth 1", "--nth"),
+      ("--nth 1 --footnote 2 --footnote=1", "--footnote"),
+    )
+
+    for (command, repeated) in [
+      ("delete bill e {options}", name),
+      ("strike bill e {options}", name),
+      ("underline bill e {options}", name),
+      ("plain bill e {options}", name),
+      ("insert bill x --after e {options}", name),
+      ("insert bill x --before fee --before The", "--before"),
+      ("insert bill x --after fee --after=fee", "--after"),
+    ] {
+      ran = run_command(command)
+      expect ran.exit_code == 2 and ran.stderr.contains("{repeated} was given twice")
+      expect bytes_of("bill") == original
+    }
+  })
+}
+
+test "a repeated --text drops nothing, so it's allowed" with scenarios {
+  with_bill(() => {
+    expect run_command("damage bill 49 worn --text --text") == CommandResult {}
+    expect bytes_of("worn") == bytes_of("bill").replace("is ten", "is tdn")
+  })
+}
+
 const splits_a_word = "the phrase's only occurrence splits a word, but --nth 1 picks it anyway"
 
 test "no edit splits a word unless it has --nth" with scenarios {
