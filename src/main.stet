@@ -114,7 +114,7 @@ fn main() -> u8 {
     }
   }
 
-  command = cli.read<Command>("oldbill") catch e { return cli.report(e) }
+  command = cli.read<Command>("oldbill", reject_repeats: true) catch e { return cli.report(e) }
   outcome = run(command) catch e {
     match e {
       cli.Error(mistake) => return cli.report(mistake)
