@@ -49,3 +49,15 @@ timeout 30 cp draft pipe &
 wait
 cmp typed piped
 expect_mode 600 piped
+
+# No edit undoes a chmod that comes while it runs.
+yes 'The fee is [-ten-]{+twenty+} dollars.' | head -330000 | "$PROGRAM" create omnibus
+for command in 'insert big x --before' 'delete big' 'strike big' 'underline big' 'plain big'; do
+  cp omnibus big
+  "$PROGRAM" $command fee --nth 1 &
+  sleep 0.15
+  chmod 600 big
+  wait $!
+  expect_mode 600 big
+  rm big
+done
