@@ -6,6 +6,7 @@ import server/scenarios {
 import codec
 import file_details
 import sim
+import tasks
 import ./bill { Format }
 import ./samples
 
@@ -966,5 +967,74 @@ test "a private copy never replaces a file" with scenarios {
       reads: ["show copies/new"],
       second_input: "other",
     )
+  })
+}
+
+fn mode_of(name: Path) -> Int? {
+  on_machine(() => file_details.metadata(name, follow: true)?.mode)
+}
+
+// Runs the scene before each file operation in turn, on a new bill `old` with this mode. The scene
+// returns whether it got as far as that operation.
+fn at_each_step(mode: Mode, scene: fn(Int) -> Bool) {
+  scenarios.run(main, autostart: false, () => {
+    on_machine(() => file_details.make_symlink("old", "link"))
+    for operation in 1..=1000 {
+      expect run_command("create old", input: "a") == CommandResult {}
+      set_mode("old", mode)
+      if not scene(operation) { return }
+      scenarios.remove_file("old")
+    }
+
+    panic("an edit comes to an end")
+  })
+}
+
+test "a draft that's made private at any step of an edit stays private" with scenarios {
+  command = each(edit_commands + ["insert link x"])
+  at_each_step(0o644, operation => {
+    size = bytes_of("old").size
+    (ran, changed) = sim.pause_at_file_operation(
+      operation,
+      1m,
+      () => run_command(command),
+      _ => set_mode("old", 0o600),
+    )
+
+    expect ran == CommandResult {} and bytes_of("old").size > size
+    expect mode_of("old") == if changed is none { 0o644 } else { 0o600 }
+    changed is not none
+  })
+}
+
+test "so does one that two edits change at once" with scenarios {
+  at_each_step(0o644, operation => {
+    (ran, changed) = sim.pause_at_file_operation(
+      operation,
+      1m,
+      () => tasks.all(() => run_command("insert old x"), () => run_command("insert link x")),
+      _ => set_mode("old", 0o600),
+    )
+
+    expect ran == (CommandResult {}, CommandResult {})
+    expect run_command("show old").stdout == "axx\n"
+    expect mode_of("old") == if changed is none { 0o644 } else { 0o600 }
+    changed is not none
+  })
+}
+
+test "no edit gives back any permission that a chmod took away" with scenarios {
+  (was, now) = each<(Mode, Mode)>((0o666, 0o664), (0o640, 0o600), (0o644, 0o660), (0o600, 0o644))
+  at_each_step(was, operation => {
+    (ran, changed) = sim.pause_at_file_operation(
+      operation,
+      1m,
+      () => run_command("insert old x"),
+      _ => set_mode("old", now),
+    )
+
+    expect ran == CommandResult {} and run_command("show old").stdout == "ax\n"
+    if changed is not none { expect mode_of("old") == now or mode_of("old") == was & now }
+    changed is not none
   })
 }
