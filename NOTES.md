@@ -54,6 +54,7 @@
 - A pipe that's named as FILE or SOURCE, even as /dev/stdin, is judged by its mode like any file.
   A shell's pipes are usually private.
 - A file whose mode changes while it's read is private if it was so before or after the read.
+- A change of owner, group or access list is undone if it comes while an edit is writing its file.
 - Typed text is UTF-8. CR LF is read as a line end, and a source's byte-order mark is dropped.
 - Printed text ends with a line end. Its brackets, braces and backslashes are escaped, and so are
   U+FEFF, marks that change the text's direction, and control characters other than tabs and line

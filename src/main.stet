@@ -5,7 +5,7 @@ import cli
 import file_details
 import io
 import system
-import unix { ProcessControl }
+import unix { Metadata, ProcessControl }
 import ./anatomy
 import ./bill { Bill }
 import ./edits { Edit, Spot }
@@ -71,9 +71,21 @@ table Outcome | exit_code: u8 {
 }
 
 // Only an edit changes a file that's already there, and then just the file that it names.
-claim never uses files except [read_source, io.save_new, io.save_new_private, io.update]
+claim never uses files except [
+  read_source,
+  io.save_new,
+  io.save_new_private,
+  io.update,
+  io.open,
+  file_details.metadata,
+  file_details.metadata_of,
+  remove_permissions,
+]
 
-claim before io.update(path, _, _, _) {
+claim before io.update(path, _, _, _) { is_file_to_edit(path) }
+claim before remove_permissions(path, _) { is_file_to_edit(path) }
+
+spec fn is_file_to_edit(path: Path) -> Bool {
   any cli.read<Command>(_, _, _, _, _) returned command {
     command is :insert(file, ..)
         | :delete(file, ..)
@@ -175,17 +187,81 @@ fn site(number: Int, options: Damage) -> Site {
 fn save_edit(file: Path, change: Edit, footnote: Ordinal?) -> Outcome {
   proved require change.is_typed()
 
-  // The update may start again or fail, so the warnings wait until it's saved.
+  // It may start again or fail, so the warnings wait until it's saved.
+  loop {
+    warnings = attempt_edit(file, change, footnote) catch Touched {} { continue }
+    for warning in warnings { report(warning) }
+    return :done
+  }
+}
+
+data Touched {}
+data ModeLost { cause: io.Error }
+
+ModeLost is Shown {
+  fn text(self) -> LogLine { "the edit was saved, but may have undone a chmod: {@cause}" }
+}
+
+// Returns the edit's warnings. `io.update` gives the new file the mode that the old one had at the
+// start. So after a chmod this fails with `Touched`, or if it's too late for that, repeats the
+// chmod.
+fn attempt_edit(file: Path, change: Edit, footnote: Ordinal?) -> List<Text> {
+  proved require change.is_typed()
+
+  original = io.open(file)
+  seen = file_details.metadata_of(original)
   var warnings = List<Text>()
   io.update(file, contents => {
+    fail_if_touched(file, seen)  // It may have waited for another edit, so this saves work.
     saved = contents else fail io.error(file, :missing)
     edited = with_edit(saved, change, footnote)
+    fail_if_touched(file, seen)
     warnings = edited.warnings
     take edited.file
-  })
+  }) catch io.Error(failure) {
+    // It may have failed after it replaced the file. Only the first failure is reported.
+    repeat_chmod(file, original, seen) catch _ {}
+    fail failure
+  }
 
-  for warning in warnings { report(warning) }
-  :done
+  repeat_chmod(file, original, seen) catch cause { fail ModeLost { cause } }
+  warnings
+}
+
+fn fail_if_touched(path: Path, seen: Metadata) {
+  now = file_details.metadata(path, follow: true) else fail Touched {}
+  if not now.is_same_file(seen) or now.mode != seen.mode or now.changed != seen.changed {
+    fail Touched {}
+  }
+}
+
+// The file that was replaced is still open, so it shows any chmod that came before then.
+fn repeat_chmod(path: Path, original: io.File, seen: Metadata) {
+  removed = seen.mode & ~file_details.metadata_of(original).mode
+  if removed != 0 { remove_permissions(path, removed) }
+}
+
+// It never adds one, since that could undo a later chmod.
+fn remove_permissions(path: Path, permissions: Int) {
+  claim never uses files except [
+    io.open_to_write,
+    io.File.sync,
+    file_details.metadata,
+    file_details.metadata_of,
+    file_details.set_metadata,
+  ]
+  claim before io.open_to_write(opened, _, _) { opened == path }
+
+  loop {
+    file = io.open_to_write(path, create: false)
+    was = file_details.metadata_of(file)
+    file_details.set_metadata(file, mode: was.mode & ~permissions & 0o7777)
+    file.sync()
+
+    // Another edit may have replaced it already, and copied the wrong mode.
+    now = file_details.metadata(path, follow: true) else return
+    if now.is_same_file(was) { return }
+  }
 }
 
 data Edited { file: List<u8>, warnings: List<Text> }

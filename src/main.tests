@@ -993,7 +993,7 @@ fn at_each_step(mode: Mode, scene: fn(Int) -> Bool) {
 test "a draft that's made private at any step of an edit stays private" with scenarios {
   command = each(edit_commands + ["insert link x"])
   at_each_step(0o644, operation => {
-    size = bytes_of("old").size
+    original = bytes_of("old")
     (ran, changed) = sim.pause_at_file_operation(
       operation,
       1m,
@@ -1001,7 +1001,7 @@ test "a draft that's made private at any step of an edit stays private" with sce
       _ => set_mode("old", 0o600),
     )
 
-    expect ran == CommandResult {} and bytes_of("old").size > size
+    expect ran == CommandResult {} and bytes_of("old") != original
     expect mode_of("old") == if changed is none { 0o644 } else { 0o600 }
     changed is not none
   })
@@ -1035,6 +1035,30 @@ test "no edit gives back any permission that a chmod took away" with scenarios {
 
     expect ran == CommandResult {} and run_command("show old").stdout == "ax\n"
     if changed is not none { expect mode_of("old") == now or mode_of("old") == was & now }
+    changed is not none
+  })
+}
+
+test "if the disk fails after a chmod, the draft is private or else the edit says so"
+    with scenarios {
+  changes_left = each(0..8)
+  at_each_step(0o644, operation => {
+    (ran, changed) = sim.pause_at_file_operation(
+      operation,
+      1m,
+      () => run_command("insert old x"),
+      _ => {
+        set_mode("old", 0o600)
+        main_host().edit_disk(disk => { disk.failing_changes = [changes_left] })
+      },
+    )
+
+    main_host().edit_disk(disk => { disk.failing_changes = [] })
+    if changed is not none and mode_of("old") != 0o600 {
+      expect ran.exit_code == 1
+        and ran.stderr.contains("the edit was saved, but may have undone a chmod")
+    }
+
     changed is not none
   })
 }
