@@ -1,10 +1,5 @@
 # Notes
 
-## Open questions
-- Should `changes` list a line that only may be changed, because its formatting is uncertain? Its
-  ticket names just struck and underlined characters. For now it does (rule 18), since leaving the
-  line out, or printing `No changes.`, would guess that it's plain, against rule 5.
-
 ## Rules that must always hold
 1. The bill reads in its true order, whatever order its pieces were saved in.
 2. Every character keeps its exact formatting, across pieces, edits and cleaning.
