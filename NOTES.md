@@ -1,38 +1,34 @@
 # Notes
 
 ## Rules that must always hold
-1. The bill reads in its true order, whatever order its pieces were saved in.
-2. Every character keeps its exact formatting, across pieces, edits and cleaning.
-3. Struck words remain part of the bill.
-4. Words deleted during drafting never appear in a clean file, and nor do their footnotes.
-5. Formatting is never guessed. Damage to the formatting table makes just the passage that's left
+1. The bill reads in its true order, whatever order its pieces were saved in, and each footnote is
+   at its own reference. Every character keeps its exact formatting, across pieces, edits and
+   cleaning. `salvage` gives every character of every sound piece in the same way.
+2. Struck words remain part of the bill.
+3. Words deleted during drafting never appear in a clean file, and nor do their footnotes. `salvage`
+   takes no text from outside the pieces, where those words lie.
+4. Formatting is never guessed. Damage to the formatting table makes just the passage that's left
    with no believed record uncertain, and it stays so until someone sets its formatting.
-6. The wording before amendment has nothing that the bill adds, the wording after has nothing that
+5. The wording before amendment has nothing that the bill adds, the wording after has nothing that
    it strikes, and nothing else is left out of either. Words that are both struck and underlined are
    in neither wording.
-7. No command loses what a file already holds: an edit appends, all or nothing, and a new file never
-   replaces an old one.
-8. `show`, `before`, `after`, `changes`, `clean` and `salvage` never exit with 0 on a file that has a
-   damaged formatting record, which is one that's spoiled or cut off.
-9. A file that's made from a private FILE or SOURCE is never open to other users.
-10. `show`, `before`, `after`, `changes`, `clean` and the edits refuse a file whose header, piece
-    table, footnote table or live text is damaged. `salvage` refuses all that they do, except a
-    damaged piece, which is one whose text fails its checksum.
-11. Damaged text never passes as sound: every character that `salvage` gives from a damaged piece is
-    marked, and it doesn't exit with 0. `create` and the edits refuse text that still has the marks.
-12. `salvage` gives every character of every sound piece, in its true order and with its exact
-    formatting, and every footnote at its own reference.
-13. `salvage` takes no text from outside the pieces, where the deleted words lie.
-14. From a file that `show` can read, `salvage` and then `create` make the same bytes as `clean`.
-15. `create`, `clean` and the edits leave no piece longer than 512 bytes.
-16. `changes` lists every struck or underlined character once, with its own marks, under the right
-    line number. It lists every line of a footnote whose reference is struck or underlined.
-17. `changes` gives the same list for a draft and for its clean copy.
-18. `changes` never passes uncertain text as unchanged. It lists each line that has an uncertain
-    character, and every line of a footnote whose reference is uncertain, and doesn't exit with 0.
-19. `show`, `before`, `after`, `changes`, `clean` and `salvage` never exit with 0 on a file that has
-    bytes after its last complete save. No command guesses at what those bytes hold.
-20. Without `--nth`, no edit uses an occurrence that splits a word.
+6. `changes` lists every struck, underlined or uncertain character once, with its own marks, under
+   the right line number, and every line of a footnote whose reference is such a character. It gives
+   the same list for a draft and for its clean copy.
+7. Doubt never exits with 0 from `show`, `before`, `after`, `changes`, `clean` or `salvage`. There's
+   doubt if what they give has an uncertain character, or if the file has a damaged formatting record
+   (one that's spoiled or cut off), a damaged piece (one whose text fails its checksum) or bytes after
+   its last complete save. No command guesses at what those bytes hold.
+8. Those commands and the edits refuse a file whose header, piece table, footnote table or live text
+   is damaged. The one exception is that `salvage` takes a damaged piece.
+9. Damaged text never passes as sound. Every character that `salvage` gives from a damaged piece is
+   marked, and `create` and the edits refuse text that still has the marks.
+10. From a file that `show` can read, `salvage` and then `create` make the same bytes as `clean`.
+11. `create`, `clean` and the edits leave no piece longer than 512 bytes.
+12. No command loses what a file already holds: an edit appends, all or nothing, and a new file never
+    replaces an old one.
+13. A file that's made from a private FILE or SOURCE is never open to other users.
+14. Without `--nth`, no edit uses an occurrence that splits a word.
 
 ## Other rules that a user would notice
 - `before` and `after` drop characters and nothing else, so a plain space on each side of a dropped
@@ -55,7 +51,7 @@
   U+FEFF, marks that change the text's direction, and control characters other than tabs and line
   ends.
 - A file that's cut short inside its formatting table is read, and the lost part is uncertain.
-- The number of damaged records is printed without commas, as `inspect` prints its own count.
+- The number of damaged records is printed without commas.
 - `damage` refuses a record that overlaps another, since the other might then be believed.
 - The format's positions have 32 bits, so a save whose text would pass 4 GiB is refused.
 - A long piece is cut from its start, into pieces that are as long as whole characters allow.
