@@ -17,12 +17,34 @@ const shown = `§ 1. The fee is [-ten-]{+twenty+} dollars.[^1]`
   + `[^1] Set in [-1974-]{+1996+}.`
   + "\n"
 
-// Runs the scene on a machine where the file `bill` has been made from the draft.
+// Runs the scene on a new machine that has just these files.
+fn with_files(files: [(Str, [u8])], scene: fn()) {
+  scenarios.run(main, autostart: false, files: files, scene)
+}
+
+// Runs the scene on a machine where the file `bill` has been made from the file `draft`.
 fn with_bill(scene: fn()) {
-  scenarios.run(main, autostart: false, files: [("draft", draft)], () => {
-    expect run_command("create bill draft") == CommandResult {}
+  with_files([], () => {
+    create_bill()
     scene()
   })
+}
+
+fn create_bill() {
+  write_file("draft", draft)
+  expect run_command("create bill draft") == CommandResult {}
+}
+
+// Runs the scene on a machine where the file `bill` has been made from this marked text.
+fn with_bill_of(source: Str, scene: fn()) {
+  with_files([], () => {
+    expect run_command("create bill", input: source) == CommandResult {}
+    scene()
+  })
+}
+
+fn fill_disk() {
+  main_host().edit_disk(disk => { disk.free_bytes = 0 })
 }
 
 fn bytes_of(name: Str) -> List<u8> { read_file_bytes(name) else panic("there's no {name}") }
@@ -145,8 +167,7 @@ test "each edit goes to the occurrence and the footnote that it names" with scen
   found[nth - 1] = expected.replace("@", phrase)
   texts[footnote] = "a{found[0]}b{found[1]}c{found[2]}d"
 
-  scenarios.run(main, autostart: false, () => {
-    expect run_command("create bill", input: source) == CommandResult {}
+  with_bill_of(source, () => {
     edit_bill("{command} --nth {nth}" + if footnote == 0 { "" } else { " --footnote {footnote}" })
     expect run_command("clean bill tidy") == CommandResult {}
     expect run_command("show tidy") == CommandResult {
@@ -219,8 +240,7 @@ test "no edit splits a word unless it has --nth" with scenarios {
   ) + each("", " --footnote 1")
 
   words = "Give written notice in 10 days."
-  scenarios.run(main, autostart: false, () => {
-    expect run_command("create bill", input: "{words}[^{words}^]") == CommandResult {}
+  with_bill_of("{words}[^{words}^]", () => {
     original = bytes_of("bill")
     expect run_command(command) == refusal(splits_a_word)
     expect bytes_of("bill") == original
@@ -232,8 +252,7 @@ const unmarked = "oldbill: some of the new text has no marks, so it counts as ex
 
 test "plain words that are put inside an underlined passage get a warning" with scenarios {
   source = `Give written notice of the unpaid {+new toll+} in [-five-]{+10+} days.` + "\n"
-  scenarios.run(main, autostart: false, () => {
-    expect run_command("create bill", input: source) == CommandResult {}
+  with_bill_of(source, () => {
     expect run_command("strike bill ten") == refusal(splits_a_word)
     edit_bill("delete bill five")
     edit_bill("strike bill un --nth 1")
@@ -275,7 +294,7 @@ test "an insertion warns just if it puts a plain character between two that shar
     }
   }
 
-  scenarios.run(main, autostart: false, () => {
+  with_files([], () => {
     source = if is_in_footnote { "[-([^{a}{b}^])-]" } else { "{a}{b}" }
     scope = if is_in_footnote { "--footnote 1" } else { "" }
     expect run_command("create new", input: source) == CommandResult {}
@@ -358,7 +377,7 @@ fn disputed_file() -> List<u8> {
 const one_damaged = "oldbill: 1 formatting record is damaged\n"
 
 test "records that only overlap are uncertain, and not damaged" with scenarios {
-  scenarios.run(main, autostart: false, files: [("old", disputed_file())], () => {
+  with_files([("old", disputed_file())], () => {
     expect run_command("after old") == CommandResult {
       exit_code: 3,
       stdout: "Each employer shall [?not ?]sue.\n",
@@ -370,7 +389,7 @@ test "records that only overlap are uncertain, and not damaged" with scenarios {
 test "a spoiled record is reported with nothing uncertain, until it's cleaned" with scenarios {
   var file = disputed_file()
   file[file.size - 13] ^= 1
-  scenarios.run(main, autostart: false, files: [("old", file)], () => {
+  with_files([("old", file)], () => {
     expect run_command("after old")
       == CommandResult { exit_code: 3, stdout: "Each employer shall sue.\n", stderr: one_damaged }
     expect run_command("clean old new") == CommandResult { exit_code: 3, stderr: one_damaged }
@@ -380,7 +399,7 @@ test "a spoiled record is reported with nothing uncertain, until it's cleaned" w
 
 test "a record that's cut off is reported too, until the file is edited" with scenarios {
   file = disputed_file()
-  scenarios.run(main, autostart: false, files: [("old", file[..file.size - 13])], () => {
+  with_files([("old", file[..file.size - 13])], () => {
     words = "Each employer shall not sue.\n"
     expect run_command("before old")
       == CommandResult { exit_code: 3, stdout: words, stderr: one_damaged }
@@ -434,7 +453,7 @@ test "damaged records add one line and exit code 3 to what the same bill gives w
 ) with scenarios {
   (file, damaged) = worn_file(records, cut)
   sound = writer.clean_file(reader.read_bill(file))
-  scenarios.run(main, autostart: false, files: [("old", file), ("sound", sound)], () => {
+  with_files([("old", file), ("sound", sound)], () => {
     for command in ["show @", "before @", "after @", "changes @", "salvage @", "clean @ @.tidy"] {
       usual = run_command(command.replace("@", "sound"))
       expect not usual.stderr.contains("damaged")
@@ -452,7 +471,7 @@ test "damaged records add one line and exit code 3 to what the same bill gives w
 test "each edit reports the damaged records, and leaves none" (records: List<DrawnRecord>, cut: u8)
     with scenarios {
   (file, damaged) = worn_file(records, cut)
-  scenarios.run(main, autostart: false, () => {
+  with_files([], () => {
     for command in edit_commands {
       write_file("old", file)
       expect run_command(command) == CommandResult { stderr: damage_warning(damaged) }
@@ -464,21 +483,21 @@ test "each edit reports the damaged records, and leaves none" (records: List<Dra
 fn cut_short(file: [u8], records: Int) -> List<u8> { file[..file.size - 13 * records] }
 
 test "a failure, inspect and damage give no warning of damaged records" with scenarios {
-  scenarios.run(main, autostart: false, files: [("old", cut_short(disputed_file(), 1))], () => {
+  with_files([("old", cut_short(disputed_file(), 1))], () => {
     expect run_command("clean old old") == refusal(`"old": it already exists`)
     expect run_command("delete old zebra") == refusal("the phrase wasn't found")
     expect run_command("damage old 1 worn") == CommandResult {}
     expect run_command("inspect worn")
       == CommandResult { stdout: anatomy.listing(bytes_of("worn")) }
 
-    main_host().edit_disk(disk => { disk.free_bytes = 0 })
+    fill_disk()
     expect run_command("delete old not") == refusal(`"old": the disk is full`)
     expect run_command("clean old new") == refusal(`"new": the disk is full`)
   })
 }
 
 test "an edit that has to start again warns once, of the file that it edited" with scenarios {
-  scenarios.run(main, autostart: false, files: [("old", cut_short(disputed_file(), 1))], () => {
+  with_files([("old", cut_short(disputed_file(), 1))], () => {
     operation = each(1..=40)
     (edited, replaced) = sim.pause_at_file_operation(
       operation,
@@ -506,7 +525,7 @@ test "damage outside the formatting table is refused, with no other message" wit
   )
 
   file[position] ^= 1
-  scenarios.run(main, autostart: false, files: [("old", file)], () => {
+  with_files([("old", file)], () => {
     for command in edit_commands
         + ["show old", "before old", "after old", "changes old", "clean old new"] {
       expect run_command(command) == refusal(message)
@@ -581,7 +600,7 @@ const one_piece = "oldbill: 1 piece of text is damaged\n"
 
 test "a damaged piece is salvaged between marks, and its footnote is still sound" with scenarios {
   fee = `The fee is [-ten-]{+twenty+} dollars.[^Set in [-1974-]{+1981+}.^]` + "\n"
-  scenarios.run(main, autostart: false, () => {
+  with_files([], () => {
     expect run_command("create fee", input: fee) == CommandResult {}
     expect run_command("salvage fee") == CommandResult { stdout: fee }
     expect run_command("damage fee 44 worn --text") == CommandResult {}
@@ -609,7 +628,7 @@ test "consecutive damaged pieces share their marks, and formatting closes around
     "00013755692b2a0000003900000000562f546f",
   ])
 
-  scenarios.run(main, autostart: false, files: [("old", file)], () => {
+  with_files([("old", file)], () => {
     expect run_command("salvage old") == CommandResult {
       exit_code: 3,
       stdout: `The annual toll is [-te-][![-n-]{+twinty+} dollars.[^Set in 1952.^]!]`,
@@ -627,7 +646,7 @@ test "salvage warns of damaged pieces, then damaged records, then uncertainty" w
     "1e",
   ])
 
-  scenarios.run(main, autostart: false, files: [("old", file), ("cut", cut_short(file, 1))], () => {
+  with_files([("old", file), ("cut", cut_short(file, 1))], () => {
     expect run_command("salvage old") == CommandResult {
       exit_code: 3,
       stdout: "Section 50 is repealed.[^[![?See\u{fffd}§ 4.?]!]^]",
@@ -650,7 +669,7 @@ test "salvage refuses any other fault just as show does, and writes nothing" wit
     else => file = samples.file_of([0, 0xd8], [samples.piece(32, 34, :two_bytes)])
   }
 
-  scenarios.run(main, autostart: false, files: [("old", file)], () => {
+  with_files([("old", file)], () => {
     refused = run_command("show old")
     expect refused.exit_code == 1
       and refused.stdout == ""
@@ -676,15 +695,13 @@ test "changes lists the same lines for a draft and its clean copy, and leaves th
 
 test "a bill that changes nothing isn't a failure" with scenarios {
   source = "The fee is ten dollars.[^Set in 1952.^]\nWrite \\[-so-\\] to strike a word.\n"
-  scenarios.run(main, autostart: false, () => {
-    expect run_command("create same", input: source) == CommandResult {}
-    expect run_command("changes same") == CommandResult { stdout: "No changes.\n" }
+  with_bill_of(source, () => {
+    expect run_command("changes bill") == CommandResult { stdout: "No changes.\n" }
   })
 }
 
 test "a change whose formatting record is lost is still listed, as uncertain" with scenarios {
-  scenarios.run(main, autostart: false, () => {
-    expect run_command("create bill", input: "Title.\nDo [-not -]sue.\n") == CommandResult {}
+  with_bill_of("Title.\nDo [-not -]sue.\n", () => {
     expect run_command("damage bill 2 worn") == CommandResult {}
     expect run_command("changes worn") == CommandResult {
       exit_code: 3,
@@ -709,8 +726,7 @@ fn unfinished_warning(start: Int, end: Int) -> Text {
 }
 
 test "a bill whose last save never finished doesn't pass as the latest" with scenarios {
-  scenarios.run(main, autostart: false, () => {
-    expect run_command("create bill", input: "Employers shall not sue.\n") == CommandResult {}
+  with_bill_of("Employers shall not sue.\n", () => {
     earlier = bytes_of("bill")
     edit_bill("strike bill 'not '")
     write_file("bill", earlier[..32] + bytes_of("bill")[32..])
@@ -733,7 +749,7 @@ test "nor does one whose last save has its text but no tables" with scenarios {
     "2e",
   ])
 
-  scenarios.run(main, autostart: false, files: [("old", file)], () => {
+  with_files([("old", file)], () => {
     expect run_command("changes old") == CommandResult {
       exit_code: 3,
       stdout: "No changes.\n",
@@ -752,7 +768,7 @@ test "bytes after the last save add a first warning and exit code 3, unless the 
   var whole = worn_file(records, 0).0
   if has_damaged_text { whole[33] ^= 1 }
   file = whole + tail
-  scenarios.run(main, autostart: false, files: [("old", file), ("whole", whole)], () => {
+  with_files([("old", file), ("whole", whole)], () => {
     for command in [
       "show @", "before @", "after @", "changes @", "salvage @", "salvage @ @.text",
       "clean @ @.tidy",
@@ -798,7 +814,7 @@ test "each edit that's saved warns of those bytes, keeps them, and ends the warn
 ) with scenarios {
   (whole, damaged) = worn_file(records, 0)
   file = whole + tail
-  scenarios.run(main, autostart: false, () => {
+  with_files([], () => {
     for command in edit_commands {
       write_file("old", whole)
       _ = run_command(command)
@@ -820,7 +836,7 @@ test "a failure and damage give no warning of those bytes" with scenarios {
     expect run_command("delete bill zebra") == refusal("the phrase wasn't found")
     expect run_command("damage bill 1 worn") == CommandResult {}
 
-    main_host().edit_disk(disk => { disk.free_bytes = 0 })
+    fill_disk()
     expect run_command("delete bill fee") == refusal(`"bill": the disk is full`)
     expect run_command("clean bill new") == refusal(`"new": the disk is full`)
   })
@@ -828,12 +844,12 @@ test "a failure and damage give no warning of those bytes" with scenarios {
 
 test "the warning of unmarked text comes last, and only once the edit is saved" with scenarios {
   whole = anatomy.damaged(writer.clean_file(markup.parse_bill("The [-old toll-].")), 1)
-  scenarios.run(main, autostart: false, files: [("old", whole + [0])], () => {
+  with_files([("old", whole + [0])], () => {
     expect run_command("insert old 'big ' --before toll") == CommandResult {
       stderr: unfinished_warning(whole.size, whole.size + 1) + one_damaged + unmarked,
     }
 
-    main_host().edit_disk(disk => { disk.free_bytes = 0 })
+    fill_disk()
     expect run_command("insert old er --after old") == refusal(`"old": the disk is full`)
   })
 }
@@ -905,7 +921,7 @@ test "a private copy is private at every step, under any name" with scenarios {
 test "a source that's replaced meanwhile is judged by the file that was read" with scenarios {
   (first, second) = each<(Path, Path)>(("public", "private"), ("private", "public"))
   operation = each(1..=40)
-  scenarios.run(main, autostart: false, files: [("public", "news"), ("private", "secret")], () => {
+  with_files([("public", "news"), ("private", "secret")], () => {
     set_mode("private", 0o600)
     on_machine(() => {
       io.make_folders("copies")
@@ -928,7 +944,7 @@ test "a source that's replaced meanwhile is judged by the file that was read" wi
 
 test "a source that's made private and rewritten meanwhile gives a private copy" with scenarios {
   operation = each(1..=40)
-  scenarios.run(main, autostart: false, files: [("draft", "news")], () => {
+  with_files([("draft", "news")], () => {
     on_machine(() => io.make_folders("copies"))
     (ran, rewritten) = sim.pause_at_file_operation(
       operation,
@@ -977,7 +993,7 @@ fn mode_of(name: Path) -> Int? {
 // Runs the scene before each file operation in turn, on a new bill `old` with this mode. The scene
 // returns whether it got as far as that operation.
 fn at_each_step(mode: Mode, scene: fn(Int) -> Bool) {
-  scenarios.run(main, autostart: false, () => {
+  with_files([], () => {
     on_machine(() => file_details.make_symlink("old", "link"))
     for operation in 1..=1000 {
       expect run_command("create old", input: "a") == CommandResult {}
