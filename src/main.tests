@@ -43,6 +43,30 @@ fn with_bill_of(source: Str, scene: fn()) {
   })
 }
 
+// Interrupts `work` before each of its file operations in turn, each time on a new machine. `check`
+// gets both results. In the last round there's no operation left to interrupt, so the second is
+// none.
+fn at_each_step<A, B>(
+  set_up: fn(),
+  work: concurrent fn() -> A,
+  interrupt: concurrent fn() -> B,
+  check: fn(A, B?),
+) {
+  for operation in 1..=1000 {
+    var is_last = false
+    with_files([], () => {
+      set_up()
+      (worked, interrupted) = sim.pause_at_file_operation(operation, 1m, work, _ => interrupt())
+      check(worked, interrupted)
+      is_last = interrupted is none
+    })
+
+    if is_last { return }
+  }
+
+  panic("a command comes to an end")
+}
+
 fn fill_disk() {
   main_host().edit_disk(disk => { disk.free_bytes = 0 })
 }
@@ -497,21 +521,16 @@ test "a failure, inspect and damage give no warning of damaged records" with sce
 }
 
 test "an edit that has to start again warns once, of the file that it edited" with scenarios {
-  with_files([("old", cut_short(disputed_file(), 1))], () => {
-    operation = each(1..=40)
-    (edited, replaced) = sim.pause_at_file_operation(
-      operation,
-      1m,
-      () => run_command("insert old x"),
-      _ => write_file("old", cut_short(disputed_file(), 2)),
-    )
-
-    if operation == 40 { expect replaced is none }  // So no operation was left out.
-
-    now = run_command("show old").stdout
-    expect edited
-      == CommandResult { stderr: damage_warning(if now.contains("?]x") { 2 } else { 1 }) }
-  })
+  at_each_step(
+    set_up: () => write_file("old", cut_short(disputed_file(), 1)),
+    work: () => run_command("insert old x"),
+    interrupt: () => write_file("old", cut_short(disputed_file(), 2)),
+    check: (ran, _) => {
+      now = run_command("show old").stdout
+      expect ran
+        == CommandResult { stderr: damage_warning(if now.contains("?]x") { 2 } else { 1 }) }
+    },
+  )
 }
 
 test "damage outside the formatting table is refused, with no other message" with scenarios {
@@ -870,18 +889,23 @@ fn modes_of_copies() -> List<Int> {
   })
 }
 
-// Runs the scene for each command that makes one file from another, and passes it that source.
-fn with_each_copier(scene: fn(Str, Path)) {
-  (command, source) = each<(Text, Path)>(
+// Each command that makes the file `copies/new` from another, with that other file.
+fn each_copier() -> (Text, Path) {
+  each<(Text, Path)>(
     ("clean bill copies/new", "bill"),
     ("salvage bill copies/new", "bill"),
     ("damage bill 1 copies/new", "bill"),
     ("damage bill 32 copies/new --text", "bill"),
     ("create copies/new draft", "draft"),
   )
+}
 
+fn make_copies_folder() { on_machine(() => io.make_folders("copies")) }
+
+fn with_each_copier(scene: fn(Str, Path)) {
+  (command, source) = each_copier()
   with_bill(() => {
-    on_machine(() => io.make_folders("copies"))
+    make_copies_folder()
     scene(command, source)
   })
 }
@@ -901,65 +925,58 @@ test "a copy is private unless both the group and everyone else may read its sou
 }
 
 test "a private copy is private at every step, under any name" with scenarios {
-  with_each_copier((command, source) => {
-    set_mode(source, 0o640)
-    for operation in 1..=40 {
-      (ran, modes) = sim.pause_at_file_operation(
-        operation,
-        1m,
-        () => run_command(command),
-        _ => modes_of_copies(),
-      )
-      if operation == 40 { expect modes is none }  // So no operation was left out.
+  (command, source) = each_copier()
+  at_each_step(
+    set_up: () => {
+      create_bill()
+      make_copies_folder()
+      set_mode(source, 0o640)
+    },
+    work: () => run_command(command),
+    interrupt: () => modes_of_copies(),
+    check: (ran, modes) => {
       if modes is some(seen) { expect seen.all(mode => mode == 0o600) }
       expect ran == CommandResult {} and modes_of_copies() == [0o600]
-      scenarios.remove_file("copies/new")
-    }
-  })
+    },
+  )
 }
 
 test "a source that's replaced meanwhile is judged by the file that was read" with scenarios {
   (first, second) = each<(Path, Path)>(("public", "private"), ("private", "public"))
-  operation = each(1..=40)
-  with_files([("public", "news"), ("private", "secret")], () => {
-    set_mode("private", 0o600)
-    on_machine(() => {
-      io.make_folders("copies")
-      io.rename(first, "draft")
-    })
-
-    (ran, replaced) = sim.pause_at_file_operation(
-      operation,
-      1m,
-      () => run_command("create copies/new draft"),
-      _ => on_machine(() => io.rename(second, "draft")),
-    )
-
-    if operation == 40 { expect replaced is none }  // So no operation was left out.
-    expect ran == CommandResult {}
-    expect modes_of_copies()
-      == [if bytes_of("copies/new").contains("secret") { 0o600 } else { 0o644 }]
-  })
+  at_each_step(
+    set_up: () => {
+      write_file("public", "news")
+      write_file("private", "secret")
+      set_mode("private", 0o600)
+      make_copies_folder()
+      on_machine(() => io.rename(first, "draft"))
+    },
+    work: () => run_command("create copies/new draft"),
+    interrupt: () => on_machine(() => io.rename(second, "draft")),
+    check: (ran, _) => {
+      expect ran == CommandResult {}
+      expect modes_of_copies()
+        == [if bytes_of("copies/new").contains("secret") { 0o600 } else { 0o644 }]
+    },
+  )
 }
 
 test "a source that's made private and rewritten meanwhile gives a private copy" with scenarios {
-  operation = each(1..=40)
-  with_files([("draft", "news")], () => {
-    on_machine(() => io.make_folders("copies"))
-    (ran, rewritten) = sim.pause_at_file_operation(
-      operation,
-      1m,
-      () => run_command("create copies/new draft"),
-      _ => {
-        set_mode("draft", 0o600)
-        on_machine(() => io.open_to_write("draft").write_at(0, "secret"))
-      },
-    )
-
-    if operation == 40 { expect rewritten is none }  // So no operation was left out.
-    expect ran == CommandResult {}
-    if bytes_of("copies/new").contains("secret") { expect modes_of_copies() == [0o600] }
-  })
+  at_each_step(
+    set_up: () => {
+      write_file("draft", "news")
+      make_copies_folder()
+    },
+    work: () => run_command("create copies/new draft"),
+    interrupt: () => {
+      set_mode("draft", 0o600)
+      on_machine(() => io.open_to_write("draft").write_at(0, "secret"))
+    },
+    check: (ran, _) => {
+      expect ran == CommandResult {}
+      if bytes_of("copies/new").contains("secret") { expect modes_of_copies() == [0o600] }
+    },
+  )
 }
 
 test "a private copy is written whole or not at all" with scenarios {
@@ -990,91 +1007,71 @@ fn mode_of(name: Path) -> Int? {
   on_machine(() => file_details.metadata(name, follow: true)?.mode)
 }
 
-// Runs the scene before each file operation in turn, on a new bill `old` with this mode. The scene
-// returns whether it got as far as that operation.
-fn at_each_step(mode: Mode, scene: fn(Int) -> Bool) {
-  with_files([], () => {
-    on_machine(() => file_details.make_symlink("old", "link"))
-    for operation in 1..=1000 {
-      expect run_command("create old", input: "a") == CommandResult {}
-      set_mode("old", mode)
-      if not scene(operation) { return }
-      scenarios.remove_file("old")
-    }
-
-    panic("an edit comes to an end")
-  })
+// Makes the bill `old` with this mode, and `link`, which leads to it.
+fn create_linked_bill(mode: Mode) {
+  on_machine(() => file_details.make_symlink("old", "link"))
+  expect run_command("create old", input: "a") == CommandResult {}
+  set_mode("old", mode)
 }
 
 test "a draft that's made private at any step of an edit stays private" with scenarios {
   command = each(edit_commands + ["insert link x"])
-  at_each_step(0o644, operation => {
-    original = bytes_of("old")
-    (ran, changed) = sim.pause_at_file_operation(
-      operation,
-      1m,
-      () => run_command(command),
-      _ => set_mode("old", 0o600),
-    )
-
-    expect ran == CommandResult {} and bytes_of("old") != original
-    expect mode_of("old") == if changed is none { 0o644 } else { 0o600 }
-    changed is not none
-  })
+  at_each_step(
+    set_up: () => {
+      create_linked_bill(0o644)
+      write_file("original", bytes_of("old"))
+    },
+    work: () => run_command(command),
+    interrupt: () => set_mode("old", 0o600),
+    check: (ran, chmod) => {
+      expect ran == CommandResult {} and bytes_of("old") != bytes_of("original")
+      expect mode_of("old") == if chmod is none { 0o644 } else { 0o600 }
+    },
+  )
 }
 
 test "so does one that two edits change at once" with scenarios {
-  at_each_step(0o644, operation => {
-    (ran, changed) = sim.pause_at_file_operation(
-      operation,
-      1m,
-      () => tasks.all(() => run_command("insert old x"), () => run_command("insert link x")),
-      _ => set_mode("old", 0o600),
-    )
-
-    expect ran == (CommandResult {}, CommandResult {})
-    expect run_command("show old").stdout == "axx\n"
-    expect mode_of("old") == if changed is none { 0o644 } else { 0o600 }
-    changed is not none
-  })
+  at_each_step(
+    set_up: () => create_linked_bill(0o644),
+    work: () => tasks.all(() => run_command("insert old x"), () => run_command("insert link x")),
+    interrupt: () => set_mode("old", 0o600),
+    check: (ran, chmod) => {
+      expect ran == (CommandResult {}, CommandResult {})
+      expect run_command("show old").stdout == "axx\n"
+      expect mode_of("old") == if chmod is none { 0o644 } else { 0o600 }
+    },
+  )
 }
 
 test "no edit gives back any permission that a chmod took away" with scenarios {
   (was, now) = each<(Mode, Mode)>((0o666, 0o664), (0o640, 0o600), (0o644, 0o660), (0o600, 0o644))
-  at_each_step(was, operation => {
-    (ran, changed) = sim.pause_at_file_operation(
-      operation,
-      1m,
-      () => run_command("insert old x"),
-      _ => set_mode("old", now),
-    )
-
-    expect ran == CommandResult {} and run_command("show old").stdout == "ax\n"
-    if changed is not none { expect mode_of("old") == now or mode_of("old") == was & now }
-    changed is not none
-  })
+  at_each_step(
+    set_up: () => create_linked_bill(was),
+    work: () => run_command("insert old x"),
+    interrupt: () => set_mode("old", now),
+    check: (ran, chmod) => {
+      expect ran == CommandResult {} and run_command("show old").stdout == "ax\n"
+      if chmod is not none { expect mode_of("old") == now or mode_of("old") == was & now }
+    },
+  )
 }
 
 test "if the disk fails after a chmod, the draft is private or else the edit says so"
     with scenarios {
   changes_left = each(0..8)
-  at_each_step(0o644, operation => {
-    (ran, changed) = sim.pause_at_file_operation(
-      operation,
-      1m,
-      () => run_command("insert old x"),
-      _ => {
-        set_mode("old", 0o600)
-        main_host().edit_disk(disk => { disk.failing_changes = [changes_left] })
-      },
-    )
-
-    main_host().edit_disk(disk => { disk.failing_changes = [] })
-    if changed is not none and mode_of("old") != 0o600 {
-      expect ran.exit_code == 1
-        and ran.stderr.contains("the edit was saved, but may have undone a chmod")
-    }
-
-    changed is not none
-  })
+  at_each_step(
+    set_up: () => create_linked_bill(0o644),
+    work: () => run_command("insert old x"),
+    interrupt: () => {
+      set_mode("old", 0o600)
+      main_host().edit_disk(disk => { disk.failing_changes = [changes_left] })
+    },
+    check: (ran, chmod) => {
+      main_host().edit_disk(disk => { disk.failing_changes = [] })
+      if chmod is not none and mode_of("old") != 0o600 {
+        expect ran.exit_code == 1
+          and ran.stderr.contains("the edit was saved, but may have undone a chmod")
+      }
+    },
+  )
 }
