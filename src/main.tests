@@ -120,9 +120,7 @@ test "a damaged formatting table is reported, and the bill is still shown" with 
 test "even one uncertain character is reported, in the body or a footnote" with scenarios {
   with_bill(() => {
     edit_bill("insert bill [?x?]" + each("", " --footnote 1"))
-    ran = run_command(
-      each("show bill", "before bill", "after bill", "changes bill", "clean bill tidy")
-    )
+    ran = run_command(each(reading_commands).replace("@", "bill"))
     expect ran.exit_code == 3
       and ran.stderr == "oldbill: the formatting of 1 character is uncertain\n"
   })
@@ -432,6 +430,12 @@ test "a record that's cut off is reported too, until the file is edited" with sc
   })
 }
 
+// These read the bill in the file @, and refuse it if its text is damaged.
+const strict_commands: List<Text> = ["show @", "before @", "after @", "changes @", "clean @ @.tidy"]
+
+// All the commands that read the bill in the file @, and exit with 3 if it's in doubt.
+const reading_commands: List<Text> = strict_commands + ["salvage @", "salvage @ @.text"]
+
 const edit_commands: List<Text> = [
   "insert old x",
   "delete old a --nth 1",
@@ -478,7 +482,7 @@ test "damaged records add one line and exit code 3 to what the same bill gives w
   (file, damaged) = worn_file(records, cut)
   sound = writer.clean_file(reader.read_bill(file))
   with_files([("old", file), ("sound", sound)], () => {
-    for command in ["show @", "before @", "after @", "changes @", "salvage @", "clean @ @.tidy"] {
+    for command in reading_commands {
       usual = run_command(command.replace("@", "sound"))
       expect not usual.stderr.contains("damaged")
       expect run_command(command.replace("@", "old")) == CommandResult {
@@ -545,12 +549,11 @@ test "damage outside the formatting table is refused, with no other message" wit
 
   file[position] ^= 1
   with_files([("old", file)], () => {
-    for command in edit_commands
-        + ["show old", "before old", "after old", "changes old", "clean old new"] {
-      expect run_command(command) == refusal(message)
+    for command in edit_commands + strict_commands {
+      expect run_command(command.replace("@", "old")) == refusal(message)
     }
 
-    expect bytes_of("old") == file and read_file_bytes("new") is none
+    expect bytes_of("old") == file and read_file_bytes("old.tidy") is none
   })
 }
 
@@ -788,10 +791,7 @@ test "bytes after the last save add a first warning and exit code 3, unless the 
   if has_damaged_text { whole[33] ^= 1 }
   file = whole + tail
   with_files([("old", file), ("whole", whole)], () => {
-    for command in [
-      "show @", "before @", "after @", "changes @", "salvage @", "salvage @ @.text",
-      "clean @ @.tidy",
-    ] {
+    for command in reading_commands {
       var expected = run_command(command.replace("@", "whole"))
       expect not expected.stderr.contains("complete save")
       if expected.exit_code != 1 {
@@ -818,12 +818,12 @@ test "even one byte of padding puts a sound bill in doubt, until it's cleaned" w
   with_bill(() => {
     size = bytes_of("bill").size
     write_file("bill", bytes_of("bill") + [0])
-    for command in ["show @", "before @", "after @", "changes @", "salvage @", "clean @ tidy"] {
+    for command in reading_commands {
       ran = run_command(command.replace("@", "bill"))
       expect ran.exit_code == 3 and ran.stderr == unfinished_warning(size, size + 1)
     }
 
-    expect run_command("show tidy") == CommandResult { stdout: shown }
+    expect run_command("show bill.tidy") == CommandResult { stdout: shown }
   })
 }
 
