@@ -3,11 +3,11 @@ import server/scenarios {
   CommandResult, check_all_or_nothing, check_concurrent, main_host, read_file_bytes, run_command,
   write_file,
 }
-import codec
 import file_details
 import sim
 import tasks
 import ./bill { Format }
+import ./old_files
 import ./samples
 
 const draft = `§ 1. The fee is [-ten-]{+twenty+} dollars.[^Set in [-1974-]{+1996+}.^]` + "\n"
@@ -636,19 +636,9 @@ test "a damaged piece is salvaged between marks, and its footnote is still sound
   })
 }
 
-fn from_hex(lines: [Text]) -> List<u8> { codec.from_hex(lines.join("")) else panic("it's hex") }
-
 test "consecutive damaged pieces share their marks, and formatting closes around them"
     with scenarios {
-  // The deleted word SECRET lies between two of its pieces.
-  file = from_hex([
-    "4f4c4442494c4c316500000004000000010000000600000069642f7a0259041a20646f6c6c6172732e235365",
-    "7420696e20313935322e2020202020206e7477696e7479534543524554202054686520616e6e75616c20746f",
-    "6c6c20697320746520202020204b000000600000000121552f113c000000430000000167626662200000002a",
-    "00000001666665642a00000036000000016e02057d2900000001000000480000005e0000000059130f382000",
-    "00002a000000003f4564153d00000045000000025814785e5e0000006500000001704270543c0000003d0000",
-    "00013755692b2a0000003900000000562f546f",
-  ])
+  file = old_files.two_damaged_pieces()
 
   with_files([("old", file)], () => {
     expect run_command("salvage old") == CommandResult {
@@ -660,13 +650,7 @@ test "consecutive damaged pieces share their marks, and formatting closes around
 }
 
 test "salvage warns of damaged pieces, then damaged records, then uncertainty" with scenarios {
-  // Its footnote has half a character, and the second of its two formatting records is cut off.
-  file = from_hex([
-    "4f4c4442494c4c315600000002000000010000000200000068706d4c2f5c2a36202020202020202020202020",
-    "202053656374696f6e2035302069732072657065616c65642e0253006500650020d8a700200034002e002e00",
-    "000046000000011647642e4600000056000000026668656745000000010000002000000046000000001a5f09",
-    "1e",
-  ])
+  file = old_files.damaged_footnote()
 
   with_files([("old", file), ("cut", cut_short(file, 1))], () => {
     expect run_command("salvage old") == CommandResult {
@@ -764,12 +748,7 @@ test "a bill whose last save never finished doesn't pass as the latest" with sce
 }
 
 test "nor does one whose last save has its text but no tables" with scenarios {
-  file = from_hex([
-    "4f4c4442494c4c315800000001000000000000000100000034597649561a2b7c787878787878787878787878",
-    "7878784561636820656d706c6f796572207368616c6c206e6f74207375652e78787878787878787878787878",
-    "2f0000004b000000014f4315282b0000004b00000000193f2361204e6f72207368616c6c206120756e696f6e",
-    "2e",
-  ])
+  file = old_files.unfinished_save()
 
   with_files([("old", file)], () => {
     expect run_command("changes old") == CommandResult {
