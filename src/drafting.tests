@@ -303,7 +303,11 @@ test "a drafting session agrees with the model" (first: List<Typed>, steps: List
   run_session(Session { file: writer.clean_file(bill_of(model)), model }, steps)
 }
 
-test "so does one on another program's file" (first: List<Typed>, seed: u64, steps: List<Step>) {
+test "a drafting session on another program's file agrees with the model" (
+  first: List<Typed>,
+  seed: u64,
+  steps: List<Step>,
+) {
   model = first.map(cell_of)
   run_session(Session { file: foreign_file(bill_of(model), seed), model }, steps)
 }

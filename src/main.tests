@@ -130,7 +130,7 @@ test "a file is created whole or not at all" with scenarios {
   with_bill(() => check_all_or_nothing("create new draft", reads: ["show new"]))
 }
 
-test "the wording before and after amendment" with scenarios {
+test "before and after print the wording, in the body and the footnotes" with scenarios {
   with_bill(() => {
     expect run_command("before bill") == CommandResult {
       stdout: "§ 1. The fee is ten dollars.[^1]\n\n[Footnotes]\n[^1] Set in 1974.\n",
@@ -419,7 +419,7 @@ test "a spoiled record is reported with nothing uncertain, until it's cleaned" w
   })
 }
 
-test "a record that's cut off is reported too, until the file is edited" with scenarios {
+test "a record that's cut off is reported until the file is edited" with scenarios {
   file = disputed_file()
   with_files([("old", file[..file.size - 13])], () => {
     words = "Each employer shall not sue.\n"
@@ -664,7 +664,7 @@ test "salvage warns of damaged pieces, then damaged records, then uncertainty" w
   })
 }
 
-test "salvage refuses any other fault just as show does, and writes nothing" with scenarios {
+test "salvage refuses all but a damaged piece as show does, and writes nothing" with scenarios {
   sound = writer.clean_file(markup.parse_bill("a[^b^]"))
   var file = anatomy.with_damaged_text(sound, 32)
   match each(0..5) {
@@ -747,7 +747,7 @@ test "a bill whose last save never finished doesn't pass as the latest" with sce
   })
 }
 
-test "nor does one whose last save has its text but no tables" with scenarios {
+test "a bill whose last save has text but no tables doesn't pass as the latest" with scenarios {
   file = old_files.unfinished_save()
 
   with_files([("old", file)], () => {
@@ -806,7 +806,7 @@ test "even one byte of padding puts a sound bill in doubt, until it's cleaned" w
   })
 }
 
-test "each edit that's saved warns of those bytes, keeps them, and ends the warning" (
+test "each edit warns of bytes after the last save, keeps them, and ends the warning" (
   records: List<DrawnRecord>,
   tail: Tail,
 ) with scenarios {
@@ -828,7 +828,7 @@ test "each edit that's saved warns of those bytes, keeps them, and ends the warn
   })
 }
 
-test "a failure and damage give no warning of those bytes" with scenarios {
+test "a failure and damage give no warning of bytes after the last save" with scenarios {
   with_bill(() => {
     write_file("bill", bytes_of("bill") + [0])
     expect run_command("delete bill zebra") == refusal("the phrase wasn't found")
@@ -1009,7 +1009,7 @@ test "a draft that's made private at any step of an edit stays private" with sce
   )
 }
 
-test "so does one that two edits change at once" with scenarios {
+test "a draft that's made private while two edits run at once stays private" with scenarios {
   at_each_step(
     set_up: () => create_linked_bill(0o644),
     work: () => tasks.all(() => run_command("insert old x"), () => run_command("insert link x")),

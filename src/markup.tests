@@ -57,7 +57,7 @@ test "printed text reads back as the same characters" (text: List<(Awkward, Form
   expect parse_bill(marked_text(Bill(body, []))).body == body
 }
 
-test "so does a bill's source text, with its footnote" (
+test "a bill's source text reads back as the same bill, with its footnote" (
   before: List<(Awkward, Format)>,
   format: Format,
   footnote: List<(Awkward, Format)>,

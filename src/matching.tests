@@ -3,7 +3,10 @@ fn symbols(bits: [Bool]) -> List<Symbol> {
 }
 
 // The text is made of the phrase's own beginnings, so it's full of overlaps and near misses.
-test "the same occurrences as comparing at every position" (bits: List<Bool>, sizes: List<u8>) {
+test "the search finds the same occurrences as comparing at every position" (
+  bits: List<Bool>,
+  sizes: List<u8>,
+) {
   phrase = symbols(bits)
   text = sizes.flat_map(size => copy phrase[..Int(size) % (phrase.size + 1)])
   expect occurrences(text, phrase) == List
