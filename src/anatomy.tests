@@ -26,13 +26,13 @@ test "the listing has each table, and says what's damaged" {
 }
 
 // Records 2 and 3 disagree on whether "not" is struck.
-fn disputed_file() -> List<u8> {
+fn disputed_ban_on_paying() -> List<u8> {
   runs = [run(32, 38, :plain), run(38, 42, :plain), run(38, 42, :struck), run(42, 45, :plain)]
   file_of("shall not pay", [piece(32, 45)], runs: runs)
 }
 
 test "the listing says which intact records aren't believed" {
-  expect listing(disputed_file()).lines().last_items(4) == [
+  expect listing(disputed_ban_on_paying()).lines().last_items(4) == [
     "  1: bytes 32..38, plain",
     "  2: bytes 38..42, plain, but overlaps another",
     "  3: bytes 38..42, struck, but overlaps another",
@@ -94,7 +94,7 @@ test "a file is listed as unreadable just when it's refused" (
 }
 
 test "a disputed record isn't spoiled, since its rival would then be believed" {
-  expect damaged(disputed_file(), each(2, 3)) fails Refusal.disputed(_)
+  expect damaged(disputed_ban_on_paying(), each(2, 3)) fails Refusal.disputed(_)
 }
 
 test "damage makes its record's passage uncertain, and changes nothing else" (

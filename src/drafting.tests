@@ -4,6 +4,7 @@ import ./bill { Bill, Character, Format }
 import ./edits { Edit }
 import ./foreign { foreign_file }
 import ./markup { Symbol }
+import ./model_marks { marked, marked_passages }
 import ./printing
 import ./reader
 import ./search { Target }
@@ -68,12 +69,6 @@ fn without(cells: [Cell], is_dropped: fn(Format) -> Bool) -> List<Cell> {
   kept
 }
 
-fn marked(text: Str, format: Format) -> Text {
-  if format is :uncertain { return "[?{text}?]" }
-  inner = if has_strikeout(format) { "[-{text}-]" } else { "{text}" }
-  if has_underline(format) { `{+` + inner + "+}" } else { inner }
-}
-
 fn escaped(letter: Char) -> Text {
   if letter == '\u{2}' { `\u{0002}` } else { "{letter}" }
 }
@@ -102,13 +97,6 @@ fn printed_passages(cells: [Cell]) -> Text {
   })
 
   marked_passages(words)
-}
-
-fn marked_passages(words: [(Text, Format)]) -> Text {
-  words
-    .chunks_by(word => word.1)
-    .map(passage => marked(passage.map(word => word.0).join(""), passage[0].1))
-    .join("")
 }
 
 fn printed_bill(cells: [Cell]) -> Text {

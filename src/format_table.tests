@@ -1,4 +1,4 @@
-fn run(start: u32, end: u32, format: Format) -> Run { Run { span: Span { start, end }, format } }
+import ./samples { run }
 
 fn records(runs: [Run]) -> List<u8> {
   var file = List<u8>()

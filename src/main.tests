@@ -7,6 +7,7 @@ import file_details
 import sim
 import tasks
 import ./bill { Format }
+import ./model_marks { marked }
 import ./old_files
 import ./samples
 
@@ -285,16 +286,6 @@ test "plain words that are put inside an underlined passage get a warning" with 
   })
 }
 
-fn marked(text: Str, format: Format) -> Text {
-  match format {
-    :plain => text
-    :struck => "[-{text}-]"
-    :underlined => "\{+{text}+}"
-    :struck_and_underlined => "\{+[-{text}-]+}"
-    :uncertain => "[?{text}?]"
-  }
-}
-
 // A reference's footnote has text with this format.
 data Inserted { format: Format, footnote: Format? }
 
@@ -384,7 +375,7 @@ test "a damaged passage stays uncertain until its formatting is reset" with scen
 }
 
 // Two records disagree on whether "not " is struck. The one that says it isn't ends the file.
-fn disputed_file() -> List<u8> {
+fn disputed_ban_on_suing() -> List<u8> {
   text = "x".repeat(27) + "Each employer shall not sue." + "x".repeat(14)
   runs = [
     samples.run(57, 79, :plain),
@@ -399,7 +390,7 @@ fn disputed_file() -> List<u8> {
 const one_damaged = "oldbill: 1 formatting record is damaged\n"
 
 test "records that only overlap are uncertain, and not damaged" with scenarios {
-  with_files([("old", disputed_file())], () => {
+  with_files([("old", disputed_ban_on_suing())], () => {
     expect run_command("after old") == CommandResult {
       exit_code: 3,
       stdout: "Each employer shall [?not ?]sue.\n",
@@ -409,7 +400,7 @@ test "records that only overlap are uncertain, and not damaged" with scenarios {
 }
 
 test "a spoiled record is reported with nothing uncertain, until it's cleaned" with scenarios {
-  var file = disputed_file()
+  var file = disputed_ban_on_suing()
   file[file.size - 13] ^= 1
   with_files([("old", file)], () => {
     expect run_command("after old")
@@ -420,7 +411,7 @@ test "a spoiled record is reported with nothing uncertain, until it's cleaned" w
 }
 
 test "a record that's cut off is reported until the file is edited" with scenarios {
-  file = disputed_file()
+  file = disputed_ban_on_suing()
   with_files([("old", file[..file.size - 13])], () => {
     words = "Each employer shall not sue.\n"
     expect run_command("before old")
@@ -511,7 +502,7 @@ test "each edit reports the damaged records, and leaves none" (records: List<Dra
 fn cut_short(file: [u8], records: Int) -> List<u8> { file[..file.size - 13 * records] }
 
 test "a failure, inspect and damage give no warning of damaged records" with scenarios {
-  with_files([("old", cut_short(disputed_file(), 1))], () => {
+  with_files([("old", cut_short(disputed_ban_on_suing(), 1))], () => {
     expect run_command("clean old old") == refusal(`"old": it already exists`)
     expect run_command("delete old zebra") == refusal("the phrase wasn't found")
     expect run_command("damage old 1 worn") == CommandResult {}
@@ -526,9 +517,9 @@ test "a failure, inspect and damage give no warning of damaged records" with sce
 
 test "an edit that has to start again warns once, of the file that it edited" with scenarios {
   at_each_step(
-    set_up: () => write_file("old", cut_short(disputed_file(), 1)),
+    set_up: () => write_file("old", cut_short(disputed_ban_on_suing(), 1)),
     work: () => run_command("insert old x"),
-    interrupt: () => write_file("old", cut_short(disputed_file(), 2)),
+    interrupt: () => write_file("old", cut_short(disputed_ban_on_suing(), 2)),
     check: (ran, _) => {
       now = run_command("show old").stdout
       expect ran

@@ -1,6 +1,4 @@
-fn piece(start: u32, end: u32, encoding: Encoding = :one_byte) -> Piece {
-  Piece { span: Span { start, end }, encoding }
-}
+import ./samples { piece }
 
 test "pieces join only where both the position and the encoding carry on" {
   expect joined([piece(4, 5), piece(5, 6), piece(6, 8, :two_bytes), piece(2, 3), piece(1, 2)])

@@ -3,6 +3,7 @@ import ./bill { Format }
 import ./footnote_table { Footnote }
 import ./foreign { foreign_file }
 import ./markup { parse_bill }
+import ./model_marks { marked_passages }
 import ./piece_table { Piece }
 import ./printing
 import ./samples { file_of, piece, run }
@@ -109,24 +110,6 @@ fn Model.cells(self, stored: Piece) -> List<Cell> {
   cells
 }
 
-table marks(format: Format) -> (Str, Str) {
-  :plain                 => ("", "")
-  :struck                => ("[-", "-]")
-  :underlined            => (`{+`, "+}")
-  :struck_and_underlined => (`{+[-`, "-]+}")
-  :uncertain             => ("[?", "?]")
-}
-
-fn passages(cells: [Cell]) -> Text {
-  cells
-    .chunks_by(cell => cell.format)
-    .map(passage => {
-      (opening, closing) = marks(passage[0].format)
-      "{opening}{passage.map(cell => cell.printed).join("")}{closing}"
-    })
-    .join("")
-}
-
 // What has become of the sound file's body, or of one of its footnotes.
 fn Model.printed(self, text: [Character]) -> Text {
   cells = @tables.pieces
@@ -134,7 +117,10 @@ fn Model.printed(self, text: [Character]) -> Text {
     .flat_map(record => @cells(record.piece))
   cells
     .chunks_by(cell => cell.is_damaged)
-    .map(part => if part[0].is_damaged { "[!{passages(part)}!]" } else { passages(part) })
+    .map(part => {
+      passages = marked_passages(part.map(cell => (cell.printed, cell.format)))
+      if part[0].is_damaged { "[!{passages}!]" } else { passages }
+    })
     .join("")
 }
 
