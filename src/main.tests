@@ -1,53 +1,59 @@
-// These tests run the real main on a simulated machine.
+// A simulated machine that runs the real main, for the tests in end_to_end/.
+import file_details
+import sim
+import tasks
 import server/scenarios {
   CommandResult, check_all_or_nothing, check_concurrent, main_host, read_file_bytes, run_command,
   write_file,
 }
-import file_details
-import sim
-import tasks
 import ./bill { Format }
+import ./end_to_end/common {
+  DrawnRecord, cut_short, damage_warning, edit_commands, one_damaged, reading_commands, refusal,
+  strict_commands, unmarked, worn_file,
+}
 import ./model_marks { marked }
 import ./old_files
 import ./samples
 
-const draft = `§ 1. The fee is [-ten-]{+twenty+} dollars.[^Set in [-1974-]{+1996+}.^]` + "\n"
+pub const draft = `§ 1. The fee is [-ten-]{+twenty+} dollars.[^Set in [-1974-]{+1996+}.^]` + "\n"
 
-const shown = `§ 1. The fee is [-ten-]{+twenty+} dollars.[^1]`
+pub const shown = `§ 1. The fee is [-ten-]{+twenty+} dollars.[^1]`
   + "\n\n[Footnotes]\n"
   + `[^1] Set in [-1974-]{+1996+}.`
   + "\n"
 
 // Runs the scene on a new machine that has just these files.
-fn with_files(files: [(Str, [u8])], scene: fn()) {
+pub fn with_files(files: [(Str, [u8])], scene: fn()) {
   scenarios.run(main, autostart: false, files: files, scene)
 }
 
 // Runs the scene on a machine where the file `bill` has been made from the file `draft`.
-fn with_bill(scene: fn()) {
+pub fn with_bill(scene: fn()) {
   with_files([], () => {
     create_bill()
     scene()
   })
 }
 
-fn create_bill() {
+pub fn create_bill() {
   write_file("draft", draft)
   expect run_command("create bill draft") == CommandResult {}
 }
 
 // Runs the scene on a machine where the file `bill` has been made from this marked text.
-fn with_bill_of(source: Str, scene: fn()) {
+pub fn with_bill_of(source: Str, scene: fn()) {
   with_files([], () => {
     expect run_command("create bill", input: source) == CommandResult {}
     scene()
   })
 }
 
+pub fn edit_bill(arguments: Str) { expect run_command(arguments) == CommandResult {} }
+
 // Interrupts `work` before each of its file operations in turn, each time on a new machine. `check`
 // gets both results. In the last round there's no operation left to interrupt, so the second is
 // none.
-fn at_each_step<A, B>(
+pub fn at_each_step<A, B>(
   set_up: fn(),
   work: concurrent fn() -> A,
   interrupt: concurrent fn() -> B,
@@ -68,14 +74,22 @@ fn at_each_step<A, B>(
   panic("a command comes to an end")
 }
 
-fn fill_disk() {
+pub fn bytes_of(name: Str) -> List<u8> { read_file_bytes(name) else panic("there's no {name}") }
+
+pub fn fill_disk() {
   main_host().edit_disk(disk => { disk.free_bytes = 0 })
 }
 
-fn bytes_of(name: Str) -> List<u8> { read_file_bytes(name) else panic("there's no {name}") }
+pub type Mode = Int where 0 <= it <= 0o7777
 
-fn refusal(message: Str) -> CommandResult {
-  CommandResult { exit_code: 1, stderr: "oldbill: {message}\n" }
+pub fn on_machine<T>(work: fn() -> T fails io.Error) -> T {
+  main_host().run_function(() => work() catch e { panic("{e}") })
+}
+
+pub fn set_mode(name: Path, mode: Mode) { on_machine(() => file_details.chmod(name, mode)) }
+
+pub fn mode_of(name: Path) -> Int? {
+  on_machine(() => file_details.metadata(name, follow: true)?.mode)
 }
 
 test "a bill is created from a file or standard input, and shown" with scenarios {
@@ -142,8 +156,6 @@ test "before and after print the wording, in the body and the footnotes" with sc
     }
   })
 }
-
-fn edit_bill(arguments: Str) { expect run_command(arguments) == CommandResult {} }
 
 test "each edit is appended, and the text that was there stays put" with scenarios {
   with_bill(() => {
@@ -271,8 +283,6 @@ test "no edit splits a word unless it has --nth" with scenarios {
   })
 }
 
-const unmarked = "oldbill: some of the new text has no marks, so it counts as existing law\n"
-
 test "plain words that are put inside an underlined passage get a warning" with scenarios {
   source = `Give written notice of the unpaid {+new toll+} in [-five-]{+10+} days.` + "\n"
   with_bill_of(source, () => {
@@ -387,8 +397,6 @@ fn disputed_ban_on_suing() -> List<u8> {
   samples.file_of(text, [samples.piece(59, 87)], runs: runs)
 }
 
-const one_damaged = "oldbill: 1 formatting record is damaged\n"
-
 test "records that only overlap are uncertain, and not damaged" with scenarios {
   with_files([("old", disputed_ban_on_suing())], () => {
     expect run_command("after old") == CommandResult {
@@ -419,51 +427,6 @@ test "a record that's cut off is reported until the file is edited" with scenari
     expect run_command("plain old 'not '") == CommandResult { stderr: one_damaged }
     expect run_command("after old") == CommandResult { stdout: words }
   })
-}
-
-// These read the bill in the file @, and refuse it if its text is damaged.
-const strict_commands: List<Text> = ["show @", "before @", "after @", "changes @", "clean @ @.tidy"]
-
-// All the commands that read the bill in the file @, and exit with 3 if it's in doubt.
-const reading_commands: List<Text> = strict_commands + ["salvage @", "salvage @ @.text"]
-
-const edit_commands: List<Text> = [
-  "insert old x",
-  "delete old a --nth 1",
-  "strike old a --nth 1",
-  "underline old a --nth 1",
-  "plain old a --nth 1",
-]
-
-type Offset = u32 where 1 <= it < 8
-type RecordByte = Int where 0 <= it < 13
-data DrawnRecord { at: Offset, is_struck: Bool, spoiled_byte: RecordByte? }
-
-// The bill is "abcd", and "a" has an intact record. Each of the others covers another letter or a
-// deleted one, and they may overlap. Returns the file, and how many records are spoiled or cut off.
-fn worn_file(records: [DrawnRecord], cut: u8) -> (List<u8>, Int) {
-  runs = [samples.run(32, 33, :plain)] + records.map(record => {
-    samples.run(32 + record.at, 33 + record.at, if record.is_struck { :struck } else { :plain })
-  })
-
-  var file = samples.file_of("abcdxxxx", [samples.piece(32, 36)], runs: runs), damaged = 0
-  size = file.size - cut % (13 * records.size + 1)
-  for index, record in records {
-    start = file.size - 13 * (records.size - index)
-    if record.spoiled_byte is some(byte) { file[start + byte] ^= 1 }
-    if record.spoiled_byte is not none or start + 13 > size { damaged += 1 }
-  }
-
-  file.truncate(size)
-  (file, damaged)
-}
-
-fn damage_warning(count: Int) -> Text {
-  match count {
-    0 => ""
-    1 => one_damaged
-    else => "oldbill: {count} formatting records are damaged\n"
-  }
 }
 
 test "damaged records add one line and exit code 3 to what the same bill gives without them" (
@@ -498,8 +461,6 @@ test "each edit reports the damaged records, and leaves none" (records: List<Dra
     }
   })
 }
-
-fn cut_short(file: [u8], records: Int) -> List<u8> { file[..file.size - 13 * records] }
 
 test "a failure, inspect and damage give no warning of damaged records" with scenarios {
   with_files([("old", cut_short(disputed_ban_on_suing(), 1))], () => {
@@ -843,14 +804,6 @@ test "the warning of unmarked text comes last, and only once the edit is saved" 
   })
 }
 
-type Mode = Int where 0 <= it <= 0o7777
-
-fn on_machine<T>(work: fn() -> T fails io.Error) -> T {
-  main_host().run_function(() => work() catch e { panic("{e}") })
-}
-
-fn set_mode(name: Path, mode: Mode) { on_machine(() => file_details.chmod(name, mode)) }
-
 // The modes of all that's in the folder `copies`, hidden files too.
 fn modes_of_copies() -> List<Int> {
   on_machine(() => {
@@ -971,10 +924,6 @@ test "a private copy never replaces a file" with scenarios {
       second_input: "other",
     )
   })
-}
-
-fn mode_of(name: Path) -> Int? {
-  on_machine(() => file_details.metadata(name, follow: true)?.mode)
 }
 
 // Makes the bill `old` with this mode, and `link`, which leads to it.
