@@ -12,11 +12,11 @@ pub table Format        | label: Str {
 pub fn has_strikeout(format: Format) -> Bool { format is :struck | :struck_and_underlined }
 pub fn has_underline(format: Format) -> Bool { format is :underlined | :struck_and_underlined }
 
-pub type Line = strikeout | underline
+pub type Stroke = strikeout | underline
 
-// Adds a line and keeps any other. An uncertain format has no answer, since nobody knows what it
+// Adds a stroke and keeps any other. An uncertain format has no answer, since nobody knows what it
 // had.
-pub table with_line(format: Format, line: Line) -> Format? {
+pub table with_stroke(format: Format, stroke: Stroke) -> Format? {
   :uncertain            | _          => none
   :plain or :struck     | :strikeout => :struck
   :plain or :underlined | :underline => :underlined

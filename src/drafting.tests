@@ -188,7 +188,7 @@ fn edit_cells(edit cells: List<Cell>, step: Step, is_footnote: Bool) -> Edit? {
     }
   }
 
-  :add_line(if step.action is :strike { :strikeout } else { :underline }, target)
+  :add_stroke(if step.action is :strike { :strikeout } else { :underline }, target)
 }
 
 type Session { file: List<u8>, model: List<Cell> }

@@ -1,10 +1,14 @@
 // What a drafter can do to a bill.
-import ./bill { Bill, Character, Format, Line, has_strikeout, has_underline, with_line }
+import ./bill { Bill, Character, Format, Stroke, has_strikeout, has_underline, with_stroke }
 import ./search { Ordinal, Passage, Target }
 
 pub type Spot = before(Target) | after(Target) | end
 
-pub type Edit = insert(Bill, Spot) | delete(Target) | add_line(Line, Target) | make_plain(Target)
+pub type Edit =
+  | insert(Bill, Spot)
+  | delete(Target)
+  | add_stroke(Stroke, Target)
+  | make_plain(Target)
 
 pub type Refusal = uncertain_passage | no_footnote(Ordinal) | footnote_in_footnote
 
@@ -39,7 +43,7 @@ spec fn extent_of(change: Edit, text: [Character]) -> Extent? {
       end = (try target.start_in(text)) + target.phrase.size
       Extent { start: end, end }
     }
-    :delete(target) | :add_line(_, target) | :make_plain(target) => {
+    :delete(target) | :add_stroke(_, target) | :make_plain(target) => {
       start = try target.start_in(text)
       Extent { start, end: start + target.phrase.size }
     }
@@ -48,7 +52,7 @@ spec fn extent_of(change: Edit, text: [Character]) -> Extent? {
 
 spec fn can_make(change: Edit, text: [Character]) -> Bool {
   extent = extent_of(change, text) else return false
-  change is not :add_line(..)
+  change is not :add_stroke(..)
     or every i in extent.start..extent.end { text[i].format is not :uncertain }
 }
 
@@ -58,8 +62,8 @@ spec fn is_edited_text(now: [Character], was: [Character], change: Edit) -> Bool
   match change {
     :insert(inserted, _) => now == was[..extent.start] + inserted.body + was[extent.end..]
     :delete(_) => now == was[..extent.start] + was[extent.end..]
-    :add_line(line, _) => is_reformatted(now, was, extent.start, extent.end)
-      and every i in extent.start..extent.end { has_gained(now[i].format, was[i].format, line) }
+    :add_stroke(stroke, _) => is_reformatted(now, was, extent.start, extent.end)
+      and every i in extent.start..extent.end { has_gained(now[i].format, was[i].format, stroke) }
     :make_plain(_) => is_reformatted(now, was, extent.start, extent.end)
       and every i in extent.start..extent.end { now[i].format is :plain }
   }
@@ -74,10 +78,10 @@ spec fn is_reformatted(now: [Character], was: [Character], start: Int, end: Int)
   }
 }
 
-spec fn has_gained(now: Format, was: Format, line: Line) -> Bool {
+spec fn has_gained(now: Format, was: Format, stroke: Stroke) -> Bool {
   (now is :uncertain) == (was is :uncertain)
-    and has_strikeout(now) == (has_strikeout(was) or line is :strikeout)
-    and has_underline(now) == (has_underline(was) or line is :underline)
+    and has_strikeout(now) == (has_strikeout(was) or stroke is :strikeout)
+    and has_underline(now) == (has_underline(was) or stroke is :underline)
 }
 
 // What an edit of the body does to the footnotes.
@@ -86,7 +90,7 @@ spec fn has_edited_footnotes(now: Bill, was: Bill, change: Edit) -> Bool {
   match change {
     :insert(inserted, _) => now.has_spliced_footnotes(was, extent.start, extent.end, inserted)
     :delete(_) => now.has_spliced_footnotes(was, extent.start, extent.end, Bill([], []))
-    :add_line(..) | :make_plain(_) => now.footnotes == was.footnotes
+    :add_stroke(..) | :make_plain(_) => now.footnotes == was.footnotes
   }
 }
 
@@ -170,9 +174,9 @@ fn with_body_edited(take bill: Bill, change: Edit) -> Revision {
       passage = search.find(bill.body, target)
       bill.splice(passage.start, passage.end, Bill([], []))
     }
-    :add_line(line, target) => {
+    :add_stroke(stroke, target) => {
       passage = search.find(bill.body, target)
-      add_line(edit bill, passage, line)
+      add_stroke(edit bill, passage, stroke)
     }
     :make_plain(target) => {
       passage = search.find(bill.body, target)
@@ -190,19 +194,19 @@ fn is_inside_change(text: [Character], at: Size) -> Bool {
   (has_strikeout(left) and has_strikeout(right)) or (has_underline(left) and has_underline(right))
 }
 
-fn add_line(edit bill: Bill, passage: Passage, line: Line) {
+fn add_stroke(edit bill: Bill, passage: Passage, stroke: Stroke) {
   require passage.end <= bill.body.size
   claim fails == old bill.body[passage.start..passage.end].any(each => each.format is :uncertain)
   claim bill.footnotes == old bill.footnotes and bill.body.size == old bill.body.size
   claim is_reformatted(bill.body, old bill.body, passage.start, passage.end)
   claim if succeeds {
     every i in passage.start..passage.end {
-      has_gained(bill.body[i].format, (old bill.body)[i].format, line)
+      has_gained(bill.body[i].format, (old bill.body)[i].format, stroke)
     }
   }
 
   for index in passage.start..passage.end {
-    format = with_line(bill.body[index].format, line) else fail Refusal.uncertain_passage
+    format = with_stroke(bill.body[index].format, stroke) else fail Refusal.uncertain_passage
     bill.set_format(index, format)
   }
 }

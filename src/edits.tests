@@ -23,15 +23,15 @@ test "deleting a reference deletes its footnote" {
 }
 
 test "striking keeps the words, and any underline" {
-  expect applied(`ab{+cd+}`, :add_line(:strikeout, words("bc", nth: 1)))
+  expect applied(`ab{+cd+}`, :add_stroke(:strikeout, words("bc", nth: 1)))
     == parse_bill(`a[-b{+c+}-]{+d+}`)
-  expect applied("a[-b-]", :add_line(:underline, words("ab"))) == parse_bill(`{+a[-b-]+}`)
+  expect applied("a[-b-]", :add_stroke(:underline, words("ab"))) == parse_bill(`{+a[-b-]+}`)
 }
 
 test "only a reset settles an uncertain passage" {
   expect applied(
     "a[?bc?]",
-    :add_line(:strikeout, words("ab", nth: 1)),
+    :add_stroke(:strikeout, words("ab", nth: 1)),
   ) fails Refusal.uncertain_passage
   expect applied("[-a-][?bc?]", :make_plain(words("ab", nth: 1))) == parse_bill("ab[?c?]")
 }

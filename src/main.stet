@@ -158,9 +158,9 @@ fn run(command: Command) -> Outcome {
     :delete(file, phrase, scope) =>
       save_edit(file.path(), :delete(target(phrase, scope.nth)), scope.footnote)
     :strike(file, phrase, scope) =>
-      save_edit(file.path(), :add_line(:strikeout, target(phrase, scope.nth)), scope.footnote)
+      save_edit(file.path(), :add_stroke(:strikeout, target(phrase, scope.nth)), scope.footnote)
     :underline(file, phrase, scope) =>
-      save_edit(file.path(), :add_line(:underline, target(phrase, scope.nth)), scope.footnote)
+      save_edit(file.path(), :add_stroke(:underline, target(phrase, scope.nth)), scope.footnote)
     :plain(file, phrase, scope) =>
       save_edit(file.path(), :make_plain(target(phrase, scope.nth)), scope.footnote)
   }

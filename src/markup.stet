@@ -1,7 +1,7 @@
 // Reads the text that bills are typed in: `[-struck-]`, `{+underlined+}`, `[?uncertain?]` and
 // `[^a footnote^]`, with a backslash before a character that's meant literally.
 import scan { Scanner }
-import ./bill { Bill, Character, Format, count_references, with_line }
+import ./bill { Bill, Character, Format, count_references, with_stroke }
 
 table Mark  | opening: Str | closing: Str {
   strikeout | "[-"         | "-]"
@@ -124,8 +124,8 @@ fn refuse_damage_marks(source: Str) {
 // A footnote's text starts plain. Only its reference has the format of the text around it.
 fn format_inside(mark: Mark, outer: Format) -> Format? {
   match mark {
-    :strikeout => with_line(outer, :strikeout)
-    :underline => with_line(outer, :underline)
+    :strikeout => with_stroke(outer, :strikeout)
+    :underline => with_stroke(outer, :underline)
     :uncertain => if outer is :plain { :uncertain } else { none }
     :footnote => :plain
   }

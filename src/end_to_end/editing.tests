@@ -144,15 +144,15 @@ test "plain words that are put inside an underlined passage get a warning" {
   })
 }
 
-test "an insertion warns just if it puts a plain character between two that share a line" (
+test "an insertion warns just if it puts a plain character between two that share a stroke" (
   inserted: List<Inserted>,
   left: Format,
   right: Format,
   is_in_footnote: Bool,
 ) {
   (a, b) = (marked("(", left), marked(")", right))
-  shares_line = ["-]", "+}"].any(mark => a.contains(mark) and b.contains(mark))
-  is_unmarked = shares_line and inserted.any(each => each.format is :plain)
+  shares_stroke = ["-]", "+}"].any(mark => a.contains(mark) and b.contains(mark))
+  is_unmarked = shares_stroke and inserted.any(each => each.format is :plain)
   var text = ""
   for Inserted { format, footnote } in inserted {
     if footnote is some(own) and not is_in_footnote {
