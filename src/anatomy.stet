@@ -58,7 +58,7 @@ Refusal is Shown {
 }
 
 // Zeroes a formatting record, numbered as in the listing.
-pub fn damaged(take file: List<u8>, number: Ordinal) -> List<u8> {
+pub fn with_damaged_record(take file: List<u8>, number: Ordinal) -> List<u8> {
   tables = reader.read_tables(file)
   record = tables.runs.get(number - 1) else fail Refusal.no_record(number)
   if record is some(run) and is_disputed(run, tables.formats()) { fail Refusal.disputed(number) }

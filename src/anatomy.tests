@@ -6,7 +6,7 @@ import ./samples { file_of, piece, run }
 import ./writer
 
 test "the listing has each table, and says what's damaged" {
-  var file = damaged(writer.clean_file(parse_bill(`a[-b[^n^]-]\n{+€+}`)), 2)
+  var file = with_damaged_record(writer.clean_file(parse_bill(`a[-b[^n^]-]\n{+€+}`)), 2)
   file[38] = 'm'
   expect listing(file[..file.size - 1]).lines() == [
     "Pieces, in reading order",
@@ -94,7 +94,7 @@ test "a file is listed as unreadable just when it's refused" (
 }
 
 test "a disputed record isn't spoiled, since its rival would then be believed" {
-  expect damaged(disputed_ban_on_paying(), each(2, 3)) fails Refusal.disputed(_)
+  expect with_damaged_record(disputed_ban_on_paying(), each(2, 3)) fails Refusal.disputed(_)
 }
 
 test "damage makes its record's passage uncertain, and changes nothing else" (
@@ -104,7 +104,7 @@ test "damage makes its record's passage uncertain, and changes nothing else" (
   was = reader.read_bill(file).body
   for index, record in records.filter(each => each.format is not :uncertain) {
     start = Int(record.start) - 32
-    worn = damaged(file, index + 1) catch _ {
+    worn = with_damaged_record(file, index + 1) catch _ {
       expect was[start].format is :uncertain
       continue
     }

@@ -248,7 +248,7 @@ fn Session.damage(edit self, kind: Damage, choice: u8) {
 
   position = tables.runs_start + first * 13 + choice % 13
   match kind {
-    :zeroed => @file = anatomy.damaged(@file, first + 1)
+    :zeroed => @file = anatomy.with_damaged_record(@file, first + 1)
     // Changing a damaged record might mend it.
     :changed_byte => if not lost.is_empty() { @file[position] ^= max(choice, 1) }
     :cut_short => @file.truncate(position)

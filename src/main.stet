@@ -72,7 +72,7 @@ table Outcome | exit_code: u8 {
 
 // Only an edit changes a file that's already there, and then just the file that it names.
 claim never uses files except [
-  read_source,
+  read_input,
   io.save_new,
   io.save_new_private,
   io.update,
@@ -116,12 +116,12 @@ fn main() -> u8 {
           | :changes(file)
           | :clean(file, _)
           | :salvage(file, _) {
-      any read_source(from) returned source {
+      any read_input(from) returned input {
         from == file.path()
-          and damaged_records_in(source.contents) == 0
-          and damaged_pieces_in(source.contents) == 0
-          and layout.end_of_save_in(source.contents) is some(end)
-          and source.contents.size <= end
+          and damaged_records_in(input.contents) == 0
+          and damaged_pieces_in(input.contents) == 0
+          and layout.end_of_save_in(input.contents) is some(end)
+          and input.contents.size <= end
       }
     }
   }
@@ -287,9 +287,9 @@ fn with_edit(saved: [u8], change: Edit, footnote: Ordinal?) -> Edited {
 
 fn create(file: Path, source: Path?) -> Outcome {
   typed = if source is some(path) {
-    read_source(path)
+    read_input(path)
   } else {
-    Source { contents: io.read_stdin(), is_private: false }
+    Input { contents: io.read_stdin(), is_private: false }
   }
 
   save_new(file, writer.clean_file(markup.parse_source(typed.contents)), typed.is_private)
@@ -303,25 +303,25 @@ fn clean(file: Path, out: Path) -> Outcome {
 
   claim if succeeds {
     (io.save_new returned _ or io.save_new_private returned _)
-      and any read_source(from) returned source {
-        from == file and is_outcome_for(result, reader.recover(source.contents))
+      and any read_input(from) returned input {
+        from == file and is_outcome_for(result, reader.recover(input.contents))
       }
   }
 
-  Source { contents, is_private } = read_source(file)
+  Input { contents, is_private } = read_input(file)
   recovered = reader.recover(contents)
   save_new(out, writer.clean_file(recovered.bill), is_private)
   report_doubts(recovered)
 }
 
 spec fn is_clean_file_of(file: Path, saved: [u8]) -> Bool {
-  any read_source(from) returned source {
-    from == file and saved == writer.clean_file(reader.read_bill(source.contents))
+  any read_input(from) returned input {
+    from == file and saved == writer.clean_file(reader.read_bill(input.contents))
   }
 }
 
 fn salvage(file: Path, out: Path?) -> Outcome {
-  Source { contents, is_private } = read_source(file)
+  Input { contents, is_private } = read_input(file)
   salvaged = salvaging.salvage(contents)
   text = printing.source_text(salvaged.recovered.bill, each => salvaged.is_damaged(each))
   if out is some(path) {
@@ -334,7 +334,7 @@ fn salvage(file: Path, out: Path?) -> Outcome {
 }
 
 fn inspect(file: Path) -> Outcome {
-  listing = anatomy.listing(read_source(file).contents)
+  listing = anatomy.listing(read_input(file).contents)
   io.with_stdout(print => print(listing))
   :done
 }
@@ -342,9 +342,9 @@ fn inspect(file: Path) -> Outcome {
 type Site = record(Ordinal) | text_byte(Int)
 
 fn damage(file: Path, site: Site, out: Path) -> Outcome {
-  Source { contents, is_private } = read_source(file)
+  Input { contents, is_private } = read_input(file)
   worn = match site {
-    :record(number) => anatomy.damaged(contents, number)
+    :record(number) => anatomy.with_damaged_record(contents, number)
     :text_byte(position) => anatomy.with_damaged_text(contents, position)
   }
 
@@ -352,11 +352,11 @@ fn damage(file: Path, site: Site, out: Path) -> Outcome {
   :done
 }
 
-data Source { contents: List<u8>, is_private: Bool }
+data Input { contents: List<u8>, is_private: Bool }
 
 // It takes the mode from the open file, since the name may come to mean another. It looks before
 // and after reading, since the mode may change too.
-fn read_source(path: Path) -> Source {
+fn read_input(path: Path) -> Input {
   claim never uses files except [io.open, io.File.read_all, file_details.metadata_of]
   claim before io.open(opened) { opened == path and io.open never called }
   claim if succeeds {
@@ -370,7 +370,7 @@ fn read_source(path: Path) -> Source {
   file = io.open(path)
   was_private = has_private_mode(file)
   contents = file.read_all()
-  Source { contents, is_private: was_private or has_private_mode(file) }
+  Input { contents, is_private: was_private or has_private_mode(file) }
 }
 
 const group_and_others_read = 0o044
@@ -388,7 +388,7 @@ fn save_new(path: Path, contents: [u8], is_private: Bool) {
   }
 }
 
-fn load(file: Path) -> Recovered { reader.recover(read_source(file).contents) }
+fn load(file: Path) -> Recovered { reader.recover(read_input(file).contents) }
 
 fn print_wording(recovered: Recovered, version: Version) -> Outcome {
   print_bill(Recovered { ..recovered, bill: wording(recovered.bill, version) })

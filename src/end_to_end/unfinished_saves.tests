@@ -126,7 +126,7 @@ test "a failure and damage give no warning of bytes after the last save" {
 }
 
 test "the warning of unmarked text comes last, and only once the edit is saved" {
-  whole = anatomy.damaged(writer.clean_file(markup.parse_bill("The [-old toll-].")), 1)
+  whole = anatomy.with_damaged_record(writer.clean_file(markup.parse_bill("The [-old toll-].")), 1)
   with_files([("old", whole + [0])], () => {
     expect run_command("insert old 'big ' --before toll") == CommandResult {
       stderr: unfinished_warning(whole.size, whole.size + 1) + one_damaged + unmarked,
