@@ -7,9 +7,9 @@ import ./span { Span }
 pub fn listing(file: [u8]) -> Text {
   tables = reader.read_tables(file)
   var out = "Pieces, in reading order\n"
-  for index, record in tables.pieces {
-    note = if record.text_in(file) is none { ", damaged" } else { "" }
-    out.add("  {index + 1}: {byte_range(record.piece.span)}, {record.piece.encoding.label}{note}\n")
+  for index, entry in tables.pieces {
+    note = if entry.text_in(file) is none { ", damaged" } else { "" }
+    out.add("  {index + 1}: {byte_range(entry.piece.span)}, {entry.piece.encoding.label}{note}\n")
   }
 
   if not tables.footnotes.is_empty() { out.add("Footnotes, whose pieces come last\n") }
@@ -70,7 +70,7 @@ pub fn with_damaged_record(take file: List<u8>, number: Ordinal) -> List<u8> {
 // Flips the lowest bit of a byte that's in a piece.
 pub fn with_damaged_text(take file: List<u8>, position: Int) -> List<u8> {
   pieces = reader.read_tables(file).pieces
-  if not pieces.any(record => record.piece.span.start <= position < record.piece.span.end) {
+  if not pieces.any(entry => entry.piece.span.start <= position < entry.piece.span.end) {
     fail Refusal.no_piece(position)
   }
 

@@ -25,7 +25,7 @@ pub fn foreign_file(bill: Bill, seed: u64) -> List<u8> {
   }
 
   var file = List.filled(32, u8(0)), stretches = List<Stretch>()
-  var piece_records = List.filled(pieces.size, List<u8>())
+  var piece_entries = List.filled(pieces.size, List<u8>())
   var references = List.filled(pieces.size, List<Int>())
   rng.shuffle(edit pieces)
   for piece in pieces {
@@ -38,14 +38,14 @@ pub fn foreign_file(bill: Bill, seed: u64) -> List<u8> {
       stretches.push(Stretch { start: at, end: file.size, format: character.format })
     }
 
-    piece_records[piece.number] = numbers([start, file.size])
+    piece_entries[piece.number] = numbers([start, file.size])
       + [if piece.is_wide { u8(2) } else { 1 }]
       + numbers([crc.crc32(0, file[start..])])
   }
 
   if rng.chance(0.5) { add_deleted_text(edit file, edit stretches, edit rng) }
   tables_at = file.size
-  file.extend(piece_records.flat_map(record => record))
+  file.extend(piece_entries.flat_map(entry => entry))
   positions = references.flat_map(in_piece => in_piece)
   for row, index in footnote_order { file.extend(numbers([positions[index], counts[row]])) }
   checksum = crc.crc32(0, file[tables_at..])

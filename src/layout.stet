@@ -5,11 +5,11 @@ import ./bill { Bill, Character, letter_of }
 import ./footnote_table { Footnote }
 import ./format_table { Run }
 import ./header
-import ./piece_table { Piece, Record, are_whole, holds_letter, pieces_of, places_in }
+import ./piece_table { Piece, PieceEntry, are_whole, holds_letter, pieces_of, places_in }
 import ./span { are_apart }
 
 // The latest save's tables. `runs` has none for each formatting record that's damaged.
-pub spec data Layout { pieces: List<Record>, footnotes: List<Footnote>, runs: List<Run?> }
+pub spec data Layout { pieces: List<PieceEntry>, footnotes: List<Footnote>, runs: List<Run?> }
 
 // It's none if the header, the piece table or the footnote table is damaged.
 pub spec fn layout_of(file: [u8]) -> Layout? {
@@ -22,10 +22,10 @@ pub spec fn layout_of(file: [u8]) -> Layout? {
   if start < 32 or runs_start > file.size { return none }
   if crc.crc32_of(0, file[start..runs_start]) != head.checksum { return none }
 
-  records = piece_table.records_in(file[start..footnotes_start])
-  if not records.all(each => each is some(record) and lies_in_text(record, start)) { return none }
-  pieces = present(records)
-  if not are_apart(pieces.map(record => record.piece.span)) { return none }
+  entries = piece_table.entries_in(file[start..footnotes_start])
+  if not entries.all(each => each is some(entry) and lies_in_text(entry, start)) { return none }
+  pieces = present(entries)
+  if not are_apart(pieces.map(entry => entry.piece.span)) { return none }
   Layout {
     pieces,
     footnotes: present(footnote_table.footnotes_in(file[footnotes_start..runs_start])),
@@ -50,11 +50,11 @@ pub spec fn end_of_save_in(file: [u8]) -> Int? {
 // Of the pieces, this many have text that fails its checksum.
 pub spec fn damaged_pieces_in(file: [u8]) -> Int? {
   opaque
-  (try layout_of(file)).pieces.count(record => not record.is_intact(file))
+  (try layout_of(file)).pieces.count(entry => not entry.is_intact(file))
 }
 
-pub spec fn lies_in_text(record: Record, tables_at: Int) -> Bool {
-  32 <= record.piece.span.start and record.piece.span.end <= tables_at
+pub spec fn lies_in_text(entry: PieceEntry, tables_at: Int) -> Bool {
+  32 <= entry.piece.span.start and entry.piece.span.end <= tables_at
 }
 
 pub spec fn present<T: Exact>(items: [T?]) -> [T] {
@@ -66,8 +66,8 @@ pub spec fn present<T: Exact>(items: [T?]) -> [T] {
 }
 
 // Each piece has the right checksum, and is made of whole characters.
-pub spec fn has_text(file: [u8], records: [Record]) -> Bool {
-  (every record in records { record.is_intact(file) }) and are_whole(file, pieces_of(records))
+pub spec fn has_text(file: [u8], entries: [PieceEntry]) -> Bool {
+  (every entry in entries { entry.is_intact(file) }) and are_whole(file, pieces_of(entries))
 }
 
 // The text has one character for each place, in order, and it's the one that's stored there.
@@ -134,9 +134,9 @@ pub spec fn Layout.gives_bill(self, file: [u8], bill: Bill) -> Bool {
 }
 
 // The pieces lie after the header and inside the file, and none overlaps another.
-pub spec fn are_well_placed(records: [Record], file: [u8]) -> Bool {
-  are_apart(piece_table.spans_of(pieces_of(records)))
-    and every record in records { lies_in_text(record, file.size) }
+pub spec fn are_well_placed(entries: [PieceEntry], file: [u8]) -> Bool {
+  are_apart(piece_table.spans_of(pieces_of(entries)))
+    and every entry in entries { lies_in_text(entry, file.size) }
 }
 
 pub proof fn pieces_are_well_placed(file: [u8], found: Layout) {

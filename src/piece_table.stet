@@ -5,7 +5,7 @@ import crc
 import ./encoding { Encoding }
 import ./span { Span, are_apart, depth }
 
-pub const record_size = 13
+pub const entry_size = 13
 
 // One bad byte puts its whole piece in doubt, so no longer piece is saved. Any size is read.
 const max_saved_size = 512
@@ -96,46 +96,47 @@ pub fn joined(parts: [Piece]) -> List<Piece> {
   pieces
 }
 
-pub data Record { piece: Piece, checksum: u32 }
+// A piece as the table lists it, with a checksum of its text.
+pub data PieceEntry { piece: Piece, checksum: u32 }
 
-// What FORMAT.md says a record means, if it makes sense.
-pub spec fn record_in(record: [u8]) -> Record? {
+// What FORMAT.md says an entry means, if it makes sense.
+pub spec fn entry_in(entry: [u8]) -> PieceEntry? {
   opaque
-  (start, end) = (try record.le32(0), try record.le32(4))
-  if start >= end or record.get(8) is not some(1 | 2) { return none }
-  encoding: Encoding = if record[8] == 1 { :one_byte } else { :two_bytes }
-  Record { piece: Piece { span: Span { start, end }, encoding }, checksum: try record.le32(9) }
+  (start, end) = (try entry.le32(0), try entry.le32(4))
+  if start >= end or entry.get(8) is not some(1 | 2) { return none }
+  encoding: Encoding = if entry[8] == 1 { :one_byte } else { :two_bytes }
+  PieceEntry { piece: Piece { span: Span { start, end }, encoding }, checksum: try entry.le32(9) }
 }
 
-pub spec fn records_in(table: [u8]) -> [Record?] {
-  range_list(0, table.size / 13).map(i => record_in(table[13 * i..13 * i + 13]))
+pub spec fn entries_in(table: [u8]) -> [PieceEntry?] {
+  range_list(0, table.size / 13).map(i => entry_in(table[13 * i..13 * i + 13]))
 }
 
-pub spec fn pieces_of(records: [Record]) -> [Piece] { records.map(record => record.piece) }
+pub spec fn pieces_of(entries: [PieceEntry]) -> [Piece] { entries.map(entry => entry.piece) }
 
 // The file has this piece's text, as it was saved.
-pub spec fn Record.is_intact(self, file: [u8]) -> Bool {
+pub spec fn PieceEntry.is_intact(self, file: [u8]) -> Bool {
   @piece.span.end <= file.size
     and crc.crc32_of(0, file[@piece.span.start..@piece.span.end]) == @checksum
 }
 
-// Each record has a checksum of the piece's text, which has to be in the file already.
-pub fn append_records(edit file: List<u8>, pieces: [Piece]) {
+// Each entry has a checksum of the piece's text, which has to be in the file already.
+pub fn append_entries(edit file: List<u8>, pieces: [Piece]) {
   claim file.starts_with(old file) and file.size == old file.size + 13 * pieces.size
   claim every i, piece in pieces {
-    records_in(file[old file.size..])[i] is some(record)
-      and record.piece == piece
-      and (piece.span.end > old file.size or record.is_intact(old file))
+    entries_in(file[old file.size..])[i] is some(entry)
+      and entry.piece == piece
+      and (piece.span.end > old file.size or entry.is_intact(old file))
   }
 
-  for piece in pieces { append_record(edit file, piece) }
+  for piece in pieces { append_entry(edit file, piece) }
 }
 
-fn append_record(edit file: List<u8>, piece: Piece) {
+fn append_entry(edit file: List<u8>, piece: Piece) {
   claim file.starts_with(old file) and file.size == old file.size + 13
-  claim record_in(file[old file.size..]) is some(record)
-    and record.piece == piece
-    and record.is_intact(old file)
+  claim entry_in(file[old file.size..]) is some(entry)
+    and entry.piece == piece
+    and entry.is_intact(old file)
 
   text = file.slice(piece.span.start, piece.span.end) else panic("text is saved before its piece")
   checksum = crc.crc32(0, text)
@@ -145,16 +146,16 @@ fn append_record(edit file: List<u8>, piece: Piece) {
   file.put_le32(checksum)
 }
 
-pub fn read_record(record: [u8]) -> Record? {
-  claim result == record_in(record)
+pub fn read_entry(entry: [u8]) -> PieceEntry? {
+  claim result == entry_in(entry)
 
-  span = try Span.of(try record.le32(0), try record.le32(4))
-  encoding = try Encoding.all.first_where(each => record.get(8) == each.unit_size)
-  Record { piece: Piece { span, encoding }, checksum: try record.le32(9) }
+  span = try Span.of(try entry.le32(0), try entry.le32(4))
+  encoding = try Encoding.all.first_where(each => entry.get(8) == each.unit_size)
+  PieceEntry { piece: Piece { span, encoding }, checksum: try entry.le32(9) }
 }
 
 // Returns the piece's bytes, or none if they aren't the ones that were saved.
-pub fn Record.text_in(self, file: [u8]) -> [u8]? {
+pub fn PieceEntry.text_in(self, file: [u8]) -> [u8]? {
   text = try file.slice(@piece.span.start, @piece.span.end)
   if crc.crc32(0, text) == @checksum { text } else { none }
 }

@@ -9,7 +9,7 @@ import ./footnote_table { Footnote }
 import ./format_table { FormatTable, Run }
 import ./header
 import ./layout { Layout, damaged_records_in, has_text, is_text_at, layout_of }
-import ./piece_table { Piece, is_whole_from, pieces_of, places_from, places_in }
+import ./piece_table { Piece, PieceEntry, is_whole_from, pieces_of, places_from, places_in }
 import ./span { Span }
 
 // A damaged piece fails its checksum. One with a partial character couldn't be read even as saved.
@@ -47,7 +47,7 @@ pub spec fn is_trailing_in(file: [u8], trailing: Trailing?) -> Bool {
 // The latest save's tables. `runs` has the formatting records that the file has room for, with none
 // for each that's damaged, and `lost_runs` counts the rest.
 pub data Tables {
-  pieces: List<piece_table.Record>,
+  pieces: List<PieceEntry>,
   footnotes: List<Footnote>,
   runs_start: Size,
   runs: List<Run?>,
@@ -75,13 +75,13 @@ pub fn read_tables(file: [u8]) -> Tables {
   if not header.has_signature(file) { fail Unreadable.not_a_bill }
   head = header.read(file) else fail Unreadable.header
   start = Int(head.tables_at)
-  footnotes_start = start + Int(head.piece_count) * piece_table.record_size
-  runs_start = footnotes_start + Int(head.footnote_count) * footnote_table.record_size
+  footnotes_start = start + Int(head.piece_count) * piece_table.entry_size
+  runs_start = footnotes_start + Int(head.footnote_count) * footnote_table.entry_size
   if start < header.size or runs_start > file.size { fail Unreadable.tables }
   if crc.crc32(0, file[start..runs_start]) != head.checksum { fail Unreadable.tables }
 
   pieces = read_pieces(file[start..footnotes_start], start)
-  if piece_table.any_overlap(pieces.map(record => record.piece)) { fail Unreadable.tables }
+  if piece_table.any_overlap(pieces.map(entry => entry.piece)) { fail Unreadable.tables }
   footnotes = read_footnotes(file[footnotes_start..runs_start])
   present = min(Int(head.run_count), (file.size - runs_start) / format_table.record_size)
   runs = List.filled_by(
@@ -94,26 +94,26 @@ pub fn read_tables(file: [u8]) -> Tables {
   Tables { pieces, footnotes, runs_start, runs, lost_runs: head.run_count - present, trailing }
 }
 
-fn read_pieces(table: [u8], tables_at: Int) -> List<piece_table.Record> {
+fn read_pieces(table: [u8], tables_at: Int) -> List<PieceEntry> {
   proved require table.size % 13 == 0
-  claim succeeds == piece_table.records_in(table)
-    .all(each => each is some(record) and layout.lies_in_text(record, tables_at))
-  claim if succeeds { result == layout.present(piece_table.records_in(table)) }
+  claim succeeds == piece_table.entries_in(table)
+    .all(each => each is some(entry) and layout.lies_in_text(entry, tables_at))
+  claim if succeeds { result == layout.present(piece_table.entries_in(table)) }
 
-  var pieces = List<piece_table.Record>()
-  for index in 0..table.size / piece_table.record_size {
+  var pieces = List<PieceEntry>()
+  for index in 0..table.size / piece_table.entry_size {
     invariant pieces.size == index and every i in 0..index {
-      piece_table.records_in(table)[i] == pieces[i] and layout.lies_in_text(pieces[i], tables_at)
+      piece_table.entries_in(table)[i] == pieces[i] and layout.lies_in_text(pieces[i], tables_at)
     }
 
-    bytes = table.chunk(index, piece_table.record_size)
-    prove piece_table.records_in(table)[index] == piece_table.record_in(bytes)
-    record = piece_table.read_record(bytes) else fail Unreadable.tables
-    if record.piece.span.start < header.size or record.piece.span.end > tables_at {
+    bytes = table.chunk(index, piece_table.entry_size)
+    prove piece_table.entries_in(table)[index] == piece_table.entry_in(bytes)
+    entry = piece_table.read_entry(bytes) else fail Unreadable.tables
+    if entry.piece.span.start < header.size or entry.piece.span.end > tables_at {
       fail Unreadable.tables
     }
 
-    pieces.push(record)
+    pieces.push(entry)
   }
 
   pieces
@@ -123,12 +123,12 @@ fn read_footnotes(table: [u8]) -> List<Footnote> {
   claim succeeds and result == layout.present(footnote_table.footnotes_in(table))
 
   var footnotes = List<Footnote>()
-  for index in 0..table.size / footnote_table.record_size {
+  for index in 0..table.size / footnote_table.entry_size {
     invariant footnotes.size == index
       and every i in 0..index { footnote_table.footnotes_in(table)[i] == footnotes[i] }
 
-    bytes = table.chunk(index, footnote_table.record_size)
-    footnotes.push(footnote_table.read_record(bytes) else fail Unreadable.tables)
+    bytes = table.chunk(index, footnote_table.entry_size)
+    footnotes.push(footnote_table.read_entry(bytes) else fail Unreadable.tables)
   }
 
   footnotes
@@ -166,7 +166,7 @@ pub fn recover_with(file: [u8], take tables: Tables) -> Recovered {
   claim if succeeds { result.trailing == old tables.trailing }
   claim if succeeds {
     every at: u32 {
-      result.bill.count_stored_at(at) == records_at(old tables.pieces, at)
+      result.bill.count_stored_at(at) == entries_at(old tables.pieces, at)
     }
   }
 
@@ -190,7 +190,7 @@ fn read_footnote_texts(
     formats.format_at(character) == format_table.format_from(layout.present(tables.runs), character)
   }
 
-  proved require every record in tables.pieces { record.piece.span.start >= 32 }
+  proved require every entry in tables.pieces { entry.piece.span.start >= 32 }
   claim succeeds == can_read_rows(file, tables.layout(), 0)
   claim if succeeds {
     (found, left) = result
@@ -286,13 +286,13 @@ fn attach_footnotes(
   Bill(body, footnotes)
 }
 
-fn read_text(file: [u8], pieces: [piece_table.Record], formats: FormatTable) -> List<Character> {
+fn read_text(file: [u8], pieces: [PieceEntry], formats: FormatTable) -> List<Character> {
   claim succeeds == has_text(file, pieces)
   claim if succeeds { is_text_at(result, file, places_in(file, pieces_of(pieces))) }
   claim if succeeds { is_as_read(result, formats) }
 
   var text = List<Character>()
-  for record in pieces { read_piece(edit text, file, record, formats) }
+  for entry in pieces { read_piece(edit text, file, entry, formats) }
   text
 }
 
@@ -306,26 +306,21 @@ spec fn is_as_read(text: [Character], formats: FormatTable) -> Bool {
   }
 }
 
-fn read_piece(
-  edit text: List<Character>,
-  file: [u8],
-  record: piece_table.Record,
-  formats: FormatTable,
-) {
+fn read_piece(edit text: List<Character>, file: [u8], entry: PieceEntry, formats: FormatTable) {
   claim succeeds
-    == (record.is_intact(file) and is_whole_from(file, record.piece, record.piece.span.start))
+    == (entry.is_intact(file) and is_whole_from(file, entry.piece, entry.piece.span.start))
   claim if succeeds {
     text.starts_with(old text)
       and is_text_at(
         text[old text.size..],
         file,
-        places_from(file, record.piece, record.piece.span.start),
+        places_from(file, entry.piece, entry.piece.span.start),
       )
       and is_as_read(text[old text.size..], formats)
   }
 
-  piece = record.piece
-  bytes = record.text_in(file) else fail Unreadable.damaged_piece(piece.span)
+  piece = entry.piece
+  bytes = entry.text_in(file) else fail Unreadable.damaged_piece(piece.span)
   var start = piece.span.start
   spec var places = List<Piece>()
   while start < piece.span.end {

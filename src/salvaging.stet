@@ -5,7 +5,7 @@ import crc
 import ./bill { Bill, Character }
 import ./layout { Layout, are_well_placed, damaged_records_in, layout_of }
 import ./mending
-import ./piece_table { Record, are_whole, pieces_of }
+import ./piece_table { PieceEntry, are_whole, pieces_of }
 import ./reader { Recovered }
 import ./span { Span }
 
@@ -24,14 +24,14 @@ pub fn Salvaged.is_damaged(self, character: Character) -> Bool {
   @damaged.get(index) is some(span) and span.overlaps(place.span)
 }
 
-spec fn damaged_spans(file: [u8], records: [Record]) -> [Span] {
-  records.filter(record => not record.is_intact(file)).map(record => record.piece.span)
+spec fn damaged_spans(file: [u8], entries: [PieceEntry]) -> [Span] {
+  entries.filter(entry => not entry.is_intact(file)).map(entry => entry.piece.span)
 }
 
-spec fn keeps_sound_pieces(mended: [u8], file: [u8], records: [Record]) -> Bool {
-  mended.size == file.size and every record in records {
-    Span { start, end } = record.piece.span
-    if record.is_intact(file) { mended[start..end] == file[start..end] }
+spec fn keeps_sound_pieces(mended: [u8], file: [u8], entries: [PieceEntry]) -> Bool {
+  mended.size == file.size and every entry in entries {
+    Span { start, end } = entry.piece.span
+    if entry.is_intact(file) { mended[start..end] == file[start..end] }
   }
 }
 
@@ -55,7 +55,7 @@ pub fn salvage(take file: List<u8>) -> Salvaged {
   claim if succeeds and layout_of(old file) is some(found) {
     every at: u32 {
       result.recovered.bill.count_stored_at(at)
-        == found.pieces.count(record => record.piece.span.has(at))
+        == found.pieces.count(entry => entry.piece.span.has(at))
     }
   }
 
@@ -63,8 +63,8 @@ pub fn salvage(take file: List<u8>) -> Salvaged {
   claim if succeeds and layout_of(old file) is some(found) {
     every character: Character {
       if character.stored is some(place) {
-        result.is_damaged(character) == any record in found.pieces {
-          not record.is_intact(old file) and record.piece.span.overlaps(place.span)
+        result.is_damaged(character) == any entry in found.pieces {
+          not entry.is_intact(old file) and entry.piece.span.overlaps(place.span)
         }
       }
     }
@@ -96,33 +96,33 @@ pub fn salvage(take file: List<u8>) -> Salvaged {
 }
 
 // Mends each damaged piece and gives it a checksum to match. Returns those pieces' bytes.
-fn mend_pieces(edit file: [u8], edit records: [Record], references: Set<u32>) -> List<Span> {
-  proved require are_well_placed(records, file)
-  claim pieces_of(records) == pieces_of(old records) and are_well_placed(records, file)
-  claim keeps_sound_pieces(file, old file, old records)
-  claim result == damaged_spans(old file, old records) and span.are_apart(result)
-  claim if result.is_empty() { file == old file and records == old records }
+fn mend_pieces(edit file: [u8], edit entries: [PieceEntry], references: Set<u32>) -> List<Span> {
+  proved require are_well_placed(entries, file)
+  claim pieces_of(entries) == pieces_of(old entries) and are_well_placed(entries, file)
+  claim keeps_sound_pieces(file, old file, old entries)
+  claim result == damaged_spans(old file, old entries) and span.are_apart(result)
+  claim if result.is_empty() { file == old file and entries == old entries }
 
-  proof span.apart_in_pairs(piece_table.spans_of(pieces_of(records)))
+  proof span.apart_in_pairs(piece_table.spans_of(pieces_of(entries)))
   var damaged = List<Span>()
-  for index in 0..records.size {
-    invariant file.size == old file.size and records.size == old records.size
-    invariant every i in 0..records.size { records[i].piece == (old records)[i].piece }
-    invariant every i, record in old records {
-      Span { start, end } = record.piece.span
-      if i >= index or record.is_intact(old file) {
-        records[i] == record and file[start..end] == (old file)[start..end]
+  for index in 0..entries.size {
+    invariant file.size == old file.size and entries.size == old entries.size
+    invariant every i in 0..entries.size { entries[i].piece == (old entries)[i].piece }
+    invariant every i, entry in old entries {
+      Span { start, end } = entry.piece.span
+      if i >= index or entry.is_intact(old file) {
+        entries[i] == entry and file[start..end] == (old file)[start..end]
       }
     }
 
-    invariant damaged == damaged_spans(old file, (old records)[..index])
-    invariant if damaged.is_empty() { file == old file and records == old records }
+    invariant damaged == damaged_spans(old file, (old entries)[..index])
+    invariant if damaged.is_empty() { file == old file and entries == old entries }
 
-    edit record = records[index]
-    if record.text_in(file) is not none { continue }
-    mending.mend(edit file, record.piece, references)
-    record.checksum = crc.crc32(0, file[record.piece.span.start..record.piece.span.end])
-    damaged.push(record.piece.span)
+    edit entry = entries[index]
+    if entry.text_in(file) is not none { continue }
+    mending.mend(edit file, entry.piece, references)
+    entry.checksum = crc.crc32(0, file[entry.piece.span.start..entry.piece.span.end])
+    damaged.push(entry.piece.span)
   }
 
   damaged

@@ -113,8 +113,8 @@ fn Model.cells(self, stored: Piece) -> List<Cell> {
 // What has become of the sound file's body, or of one of its footnotes.
 fn Model.printed(self, text: [Character]) -> Text {
   cells = @tables.pieces
-    .filter(record => text.any(each => each.stored?.span.start == record.piece.span.start))
-    .flat_map(record => @cells(record.piece))
+    .filter(entry => text.any(each => each.stored?.span.start == entry.piece.span.start))
+    .flat_map(entry => @cells(entry.piece))
   cells
     .chunks_by(cell => cell.is_damaged)
     .map(part => {
@@ -142,7 +142,7 @@ test "another program's file is salvaged as the model says, whatever its text no
     model = Model { sound, worn, tables: reader.read_tables(sound), bill: reader.read_bill(sound) }
     expect salvaged_text(worn) == model.printed(model.bill.body)
     expect salvage(worn).damaged.size
-      == model.tables.pieces.count(record => model.has_changed(record.piece.span))
+      == model.tables.pieces.count(entry => model.has_changed(entry.piece.span))
   }
 }
 

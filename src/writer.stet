@@ -184,9 +184,9 @@ pub fn append_tables(edit file: List<u8>, pieces: [Piece], footnotes: [Footnote]
   }
 
   tables_at = to_u32(file.size)
-  piece_table.append_records(edit file, pieces)
+  piece_table.append_entries(edit file, pieces)
   spec with_pieces = file
-  footnote_table.append_records(edit file, footnotes)
+  footnote_table.append_entries(edit file, footnotes)
   spec with_footnotes = file
   checksum = crc.crc32(0, file[tables_at..])
   format_table.append_records(edit file, runs)
@@ -213,9 +213,9 @@ pub fn append_tables(edit file: List<u8>, pieces: [Piece], footnotes: [Footnote]
   }
 
   prove if can_be_tables(pieces, runs, tables_at) { has_tables(file, pieces, footnotes, runs) } by {
-    spec records = layout.present(piece_table.records_in(with_pieces[tables_at..]))
-    prove piece_table.pieces_of(records) == pieces
-    prove records.map(record => record.piece.span) == piece_table.spans_of(pieces)
+    spec entries = layout.present(piece_table.entries_in(with_pieces[tables_at..]))
+    prove piece_table.pieces_of(entries) == pieces
+    prove entries.map(entry => entry.piece.span) == piece_table.spans_of(pieces)
     prove layout.present(footnotes.map(footnote => some(footnote))) == footnotes
   }
 }

@@ -115,10 +115,10 @@ proof fn attached_bill_is_given(
   }
 }
 
-spec fn records_at(records: [piece_table.Record], at: Int) -> Int {
-  claim result == span.depth(piece_table.spans_of(pieces_of(records)), at)
+spec fn entries_at(entries: [PieceEntry], at: Int) -> Int {
+  claim result == span.depth(piece_table.spans_of(pieces_of(entries)), at)
 
-  records.count(record => record.piece.span.has(at))
+  entries.count(entry => entry.piece.span.has(at))
 }
 
 spec fn count_in_texts(texts: Map<u32, List<Character>>, at: Int) -> Int {
@@ -126,13 +126,9 @@ spec fn count_in_texts(texts: Map<u32, List<Character>>, at: Int) -> Int {
 }
 
 // These texts are stored in the bytes of these pieces.
-spec fn are_stored_in(
-  texts: Map<u32, List<Character>>,
-  file: [u8],
-  records: [piece_table.Record],
-) -> Bool {
+spec fn are_stored_in(texts: Map<u32, List<Character>>, file: [u8], entries: [PieceEntry]) -> Bool {
   (every _, text in texts { bill.text_is_in(text, file) })
-    and every at: u32 { count_in_texts(texts, at) == records_at(records, at) }
+    and every at: u32 { count_in_texts(texts, at) == entries_at(entries, at) }
 }
 
 // The bill has each of these characters once, and no others.
@@ -145,20 +141,20 @@ spec fn is_made_of(whole: Bill, body: [Character], texts: Map<u32, List<Characte
     }
 }
 
-proof fn text_is_stored(text: [Character], file: [u8], records: [piece_table.Record]) {
-  require has_text(file, records) and is_text_at(text, file, places_in(file, pieces_of(records)))
-  require every record in records { record.piece.span.start >= 32 }
+proof fn text_is_stored(text: [Character], file: [u8], entries: [PieceEntry]) {
+  require has_text(file, entries) and is_text_at(text, file, places_in(file, pieces_of(entries)))
+  require every entry in entries { entry.piece.span.start >= 32 }
   claim bill.text_is_in(text, file)
-  claim every at: u32 { count_stored_at(text, at) == records_at(records, at) }
+  claim every at: u32 { count_stored_at(text, at) == entries_at(entries, at) }
 
-  places = places_in(file, pieces_of(records))
+  places = places_in(file, pieces_of(entries))
   prove every at: u32 {
-    span.depth(piece_table.spans_of(places), at) == records_at(records, at)
+    span.depth(piece_table.spans_of(places), at) == entries_at(entries, at)
   } by {
-    piece_table.places_fill_pieces(file, pieces_of(records), at)
+    piece_table.places_fill_pieces(file, pieces_of(entries), at)
   }
 
-  prove every place in places { records_at(records, place.span.start) >= 1 }
+  prove every place in places { entries_at(entries, place.span.start) >= 1 }
 }
 
 // Once the body and the footnotes have been read, all that's left is to attach them.
@@ -186,7 +182,7 @@ proof fn parts_make_the_bill(
         and is_made_of(whole, body, texts) {
       found.gives_bill(file, whole)
         and whole.is_stored_in(file)
-        and every at: u32 { whole.count_stored_at(at) == records_at(found.pieces, at) }
+        and every at: u32 { whole.count_stored_at(at) == entries_at(found.pieces, at) }
     }
   }
 
@@ -195,7 +191,7 @@ proof fn parts_make_the_bill(
   references_are_found(file, found, body, texts)
   text_is_stored(body, file, found.pieces[..size])
   prove every at: u32 {
-    records_at(found.pieces[..size], at) + records_at(found.pieces[size..], at) <= 1
+    entries_at(found.pieces[..size], at) + entries_at(found.pieces[size..], at) <= 1
   }
 
   prove every whole: Bill {

@@ -23,11 +23,11 @@ proof fn new_checksums_give_the_same_bill(
   prove found.gives_bill(mended, bill)
 }
 
-proof fn sorted_spans_are_the_damage(spans: [Span], file: [u8], records: [Record]) {
-  require is_permutation(spans, damaged_spans(file, records))
-  claim spans.size == records.count(record => not record.is_intact(file))
-  claim every record in records { record.is_intact(file) or spans.has(record.piece.span) }
+proof fn sorted_spans_are_the_damage(spans: [Span], file: [u8], entries: [PieceEntry]) {
+  require is_permutation(spans, damaged_spans(file, entries))
+  claim spans.size == entries.count(entry => not entry.is_intact(file))
+  claim every entry in entries { entry.is_intact(file) or spans.has(entry.piece.span) }
   claim every bytes in spans {
-    any record in records { not record.is_intact(file) and record.piece.span == bytes }
+    any entry in entries { not entry.is_intact(file) and entry.piece.span == bytes }
   }
 }

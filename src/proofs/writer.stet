@@ -10,7 +10,7 @@ spec fn can_be_tables(pieces: [Piece], runs: [Run], tables_at: Int) -> Bool {
 spec fn has_tables(file: [u8], pieces: [Piece], footnotes: [Footnote], runs: [Run]) -> Bool {
   layout.layout_of(file) is some(found)
     and piece_table.pieces_of(found.pieces) == pieces
-    and found.pieces.all(record => record.is_intact(file))
+    and found.pieces.all(entry => entry.is_intact(file))
     and found.footnotes == footnotes
     and found.runs == runs.map(run => some(run))
 }
