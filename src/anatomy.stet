@@ -1,5 +1,5 @@
 // Shows a file's tables, and damages them to make samples.
-import ./format_table { FormatTable, Run }
+import ./format_table { FormatTable, FormatRecord }
 import ./reader
 import ./search { Ordinal }
 import ./span { Span }
@@ -20,10 +20,10 @@ pub fn listing(file: [u8]) -> Text {
 
   out.add("Formatting records\n")
   formats = tables.formats()
-  for index, record in tables.runs {
-    description = if record is some(run) {
-      note = if is_disputed(run, formats) { ", but overlaps another" } else { "" }
-      "{byte_range(run.span)}, {run.format.label}{note}"
+  for index, found in tables.records {
+    description = if found is some(record) {
+      note = if is_disputed(record, formats) { ", but overlaps another" } else { "" }
+      "{byte_range(record.span)}, {record.format.label}{note}"
     } else {
       "damaged"
     }
@@ -31,7 +31,7 @@ pub fn listing(file: [u8]) -> Text {
     out.add("  {index + 1}: {description}\n")
   }
 
-  if tables.lost_runs > 0 { out.add("  and {tables.lost_runs} cut off\n") }
+  if tables.cut_off_records > 0 { out.add("  and {tables.cut_off_records} cut off\n") }
   if tables.trailing is some(bytes) {
     out.add("After the last complete save: bytes {bytes.start}..{bytes.end}\n")
   }
@@ -41,7 +41,9 @@ pub fn listing(file: [u8]) -> Text {
 }
 
 // An intact record gives its bytes their format, unless another overlaps it.
-fn is_disputed(run: Run, formats: FormatTable) -> Bool { formats.format_at(run.span) is :uncertain }
+fn is_disputed(record: FormatRecord, formats: FormatTable) -> Bool {
+  formats.format_at(record.span) is :uncertain
+}
 
 fn byte_range(span: Span) -> Text { "bytes {span.start}..{span.end}" }
 
@@ -60,9 +62,12 @@ Refusal is Shown {
 // Zeroes a formatting record, numbered as in the listing.
 pub fn with_damaged_record(take file: List<u8>, number: Ordinal) -> List<u8> {
   tables = reader.read_tables(file)
-  record = tables.runs.get(number - 1) else fail Refusal.no_record(number)
-  if record is some(run) and is_disputed(run, tables.formats()) { fail Refusal.disputed(number) }
-  start = tables.runs_start + (number - 1) * format_table.record_size
+  found = tables.records.get(number - 1) else fail Refusal.no_record(number)
+  if found is some(record) and is_disputed(record, tables.formats()) {
+    fail Refusal.disputed(number)
+  }
+
+  start = tables.records_start + (number - 1) * format_table.record_size
   file[start..start + format_table.record_size].fill(0)
   file
 }

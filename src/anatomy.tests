@@ -2,7 +2,7 @@ import ./bill { Format }
 import ./encoding { Encoding }
 import ./footnote_table { Footnote }
 import ./markup { parse_bill }
-import ./samples { file_of, piece, run }
+import ./samples { file_of, piece, record }
 import ./writer
 
 test "the listing has each table, and says what's damaged" {
@@ -27,8 +27,13 @@ test "the listing has each table, and says what's damaged" {
 
 // Records 2 and 3 disagree on whether "not" is struck.
 fn disputed_ban_on_paying() -> List<u8> {
-  runs = [run(32, 38, :plain), run(38, 42, :plain), run(38, 42, :struck), run(42, 45, :plain)]
-  file_of("shall not pay", [piece(32, 45)], runs: runs)
+  records = [
+    record(32, 38, :plain),
+    record(38, 42, :plain),
+    record(38, 42, :struck),
+    record(42, 45, :plain),
+  ]
+  file_of("shall not pay", [piece(32, 45)], records: records)
 }
 
 test "the listing says which intact records aren't believed" {
@@ -54,9 +59,9 @@ type Width = u32 where 1 <= it <= 4
 data Drawn { start: Position, width: Width, format: Format }
 
 // A file of twenty characters, whose records may overlap or leave gaps.
-fn file_with(records: [Drawn]) -> List<u8> {
-  runs = records.map(record => run(record.start, record.start + record.width, record.format))
-  file_of("x".repeat(20), [piece(32, 52)], runs: runs)
+fn file_with(drawn: [Drawn]) -> List<u8> {
+  records = drawn.map(each => record(each.start, each.start + each.width, each.format))
+  file_of("x".repeat(20), [piece(32, 52)], records: records)
 }
 
 test "the records listed without a remark give just the formats that are read" (
@@ -65,10 +70,10 @@ test "the records listed without a remark give just the formats that are read" (
   file = file_with(records)
   lines = listing(file)
   var listed = List.filled(20, Format.uncertain)
-  for record in records {
-    end = record.start + record.width
-    if lines.contains(": bytes {record.start}..{end}, {record.format.label}\n") {
-      listed[record.start - 32..end - 32].fill(record.format)
+  for drawn in records {
+    end = drawn.start + drawn.width
+    if lines.contains(": bytes {drawn.start}..{end}, {drawn.format.label}\n") {
+      listed[drawn.start - 32..end - 32].fill(drawn.format)
     }
   }
 
@@ -102,15 +107,15 @@ test "damage makes its record's passage uncertain, and changes nothing else" (
 ) {
   file = file_with(records)
   was = reader.read_bill(file).body
-  for index, record in records.filter(each => each.format is not :uncertain) {
-    start = Int(record.start) - 32
+  for index, drawn in records.filter(each => each.format is not :uncertain) {
+    start = Int(drawn.start) - 32
     worn = with_damaged_record(file, index + 1) catch _ {
       expect was[start].format is :uncertain
       continue
     }
 
     var expected = copy was
-    for edit character in expected[start..start + record.width] { character.format = :uncertain }
+    for edit character in expected[start..start + drawn.width] { character.format = :uncertain }
     expect reader.read_bill(worn).body == expected
   }
 }

@@ -225,11 +225,11 @@ fn lose_formats(edit cells: [Cell], text: [Character], lost: span.Span) {
 // Spoils one formatting record, or cuts the table short inside it.
 fn Session.damage(edit self, kind: Damage, choice: u8) {
   tables = reader.read_tables(@file)
-  if tables.runs.is_empty() { return }
-  first = choice % tables.runs.size
-  lost = tables.runs[
-    first..if kind is :cut_short { tables.runs.size } else { first + 1 }
-  ].filter_map(run => run?.span)
+  if tables.records.is_empty() { return }
+  first = choice % tables.records.size
+  lost = tables.records[
+    first..if kind is :cut_short { tables.records.size } else { first + 1 }
+  ].filter_map(record => record?.span)
 
   before = reader.read_bill(@file)
   for bytes in lost {
@@ -240,13 +240,13 @@ fn Session.damage(edit self, kind: Damage, choice: u8) {
   }
 
   // A record that a lost one contradicted would be believed from now on, so it goes too.
-  for index, record in tables.runs {
-    if index != first and record is some(run) and lost.any(bytes => bytes.overlaps(run.span)) {
-      @file[tables.runs_start + index * 13..][..13].fill(0)
+  for index, found in tables.records {
+    if index != first and found is some(record) and lost.any(bytes => bytes.overlaps(record.span)) {
+      @file[tables.records_start + index * 13..][..13].fill(0)
     }
   }
 
-  position = tables.runs_start + first * 13 + choice % 13
+  position = tables.records_start + first * 13 + choice % 13
   match kind {
     :zeroed => @file = anatomy.with_damaged_record(@file, first + 1)
     // Changing a damaged record might mend it.

@@ -10,7 +10,7 @@ pub data Header {
   tables_at: u32,
   piece_count: u32,
   footnote_count: u32,
-  run_count: u32,
+  record_count: u32,
   checksum: u32,
 }
 
@@ -24,7 +24,7 @@ pub spec fn header_in(file: [u8]) -> Header? {
     tables_at: try file.le32(8),
     piece_count: try file.le32(12),
     footnote_count: try file.le32(16),
-    run_count: try file.le32(20),
+    record_count: try file.le32(20),
     checksum: try file.le32(24),
   }
 }
@@ -33,7 +33,7 @@ pub fn Header.bytes(self) -> List<u8> {
   claim result.size == 32 and header_in(result) == self
 
   var out = copy signature.bytes
-  for field in [@tables_at, @piece_count, @footnote_count, @run_count, @checksum] {
+  for field in [@tables_at, @piece_count, @footnote_count, @record_count, @checksum] {
     out.put_le32(field)
   }
 
@@ -51,7 +51,7 @@ pub fn read(file: [u8]) -> Header? {
     tables_at: try file.le32(8),
     piece_count: try file.le32(12),
     footnote_count: try file.le32(16),
-    run_count: try file.le32(20),
+    record_count: try file.le32(20),
     checksum: try file.le32(24),
   }
 

@@ -3,13 +3,17 @@
 import crc
 import ./bill { Bill, Character, letter_of }
 import ./footnote_table { Footnote }
-import ./format_table { Run }
+import ./format_table { FormatRecord }
 import ./header
 import ./piece_table { Piece, PieceEntry, are_whole, holds_letter, pieces_of, places_in }
 import ./span { are_apart }
 
-// The latest save's tables. `runs` has none for each formatting record that's damaged.
-pub spec data Layout { pieces: List<PieceEntry>, footnotes: List<Footnote>, runs: List<Run?> }
+// The latest save's tables. `records` has none for each formatting record that's damaged.
+pub spec data Layout {
+  pieces: List<PieceEntry>,
+  footnotes: List<Footnote>,
+  records: List<FormatRecord?>,
+}
 
 // It's none if the header, the piece table or the footnote table is damaged.
 pub spec fn layout_of(file: [u8]) -> Layout? {
@@ -17,10 +21,10 @@ pub spec fn layout_of(file: [u8]) -> Layout? {
   head = try header.header_in(file)
   start = Int(head.tables_at)
   footnotes_start = start + 13 * head.piece_count
-  runs_start = footnotes_start + 8 * head.footnote_count
-  runs_end = min(runs_start + 13 * head.run_count, file.size)
-  if start < 32 or runs_start > file.size { return none }
-  if crc.crc32_of(0, file[start..runs_start]) != head.checksum { return none }
+  records_start = footnotes_start + 8 * head.footnote_count
+  records_end = min(records_start + 13 * head.record_count, file.size)
+  if start < 32 or records_start > file.size { return none }
+  if crc.crc32_of(0, file[start..records_start]) != head.checksum { return none }
 
   entries = piece_table.entries_in(file[start..footnotes_start])
   if not entries.all(each => each is some(entry) and lies_in_text(entry, start)) { return none }
@@ -28,23 +32,23 @@ pub spec fn layout_of(file: [u8]) -> Layout? {
   if not are_apart(pieces.map(entry => entry.piece.span)) { return none }
   Layout {
     pieces,
-    footnotes: present(footnote_table.footnotes_in(file[footnotes_start..runs_start])),
-    runs: format_table.runs_in(file[runs_start..runs_end], runs_start),
+    footnotes: present(footnote_table.footnotes_in(file[footnotes_start..records_start])),
+    records: format_table.records_in(file[records_start..records_end], records_start),
   }
 }
 
 // Of the formatting records that the header counts, this many aren't there intact.
 pub spec fn damaged_records_in(file: [u8]) -> Int? {
   opaque
-  counted = (try header.header_in(file)).run_count
-  counted - (try layout_of(file)).runs.count(run => run is not none)
+  counted = (try header.header_in(file)).record_count
+  counted - (try layout_of(file)).records.count(record => record is not none)
 }
 
 // Where the formatting table that the header gives would end, if none of it were cut off.
 pub spec fn end_of_save_in(file: [u8]) -> Int? {
   opaque
   head = try header.header_in(file)
-  Int(head.tables_at) + 13 * head.piece_count + 8 * head.footnote_count + 13 * head.run_count
+  Int(head.tables_at) + 13 * head.piece_count + 8 * head.footnote_count + 13 * head.record_count
 }
 
 // Of the pieces, this many have text that fails its checksum.
@@ -116,7 +120,7 @@ pub spec fn Layout.is_readable(self, file: [u8]) -> Bool {
 // These are the characters in those places, each with the format that the table gives its bytes.
 pub spec fn Layout.gives_text(self, file: [u8], places: [Piece], text: [Character]) -> Bool {
   is_text_at(text, file, places) and every i in 0..text.size {
-    text[i].format == format_table.format_from(present(@runs), places[i].span)
+    text[i].format == format_table.format_from(present(@records), places[i].span)
   }
 }
 

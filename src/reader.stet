@@ -6,7 +6,7 @@ import crc
 import ./bill { Bill, Character, count_references, count_stored_at }
 import ./encoding
 import ./footnote_table { Footnote }
-import ./format_table { FormatTable, Run }
+import ./format_table { FormatTable, FormatRecord }
 import ./header
 import ./layout { Layout, damaged_records_in, has_text, is_text_at, layout_of }
 import ./piece_table { Piece, PieceEntry, is_whole_from, pieces_of, places_from, places_in }
@@ -44,27 +44,29 @@ pub spec fn is_trailing_in(file: [u8], trailing: Trailing?) -> Bool {
   end_of_save == bytes.start and bytes.start < bytes.end and bytes.end == file.size
 }
 
-// The latest save's tables. `runs` has the formatting records that the file has room for, with none
-// for each that's damaged, and `lost_runs` counts the rest.
+// The latest save's tables. `records` has the formatting records that the file has room for, with
+// none for each that's damaged, and `cut_off_records` counts the rest.
 pub data Tables {
   pieces: List<PieceEntry>,
   footnotes: List<Footnote>,
-  runs_start: Size,
-  runs: List<Run?>,
-  lost_runs: Size,
+  records_start: Size,
+  records: List<FormatRecord?>,
+  cut_off_records: Size,
   trailing: Trailing?,
 }
 
-pub fn Tables.formats(self) -> FormatTable { FormatTable(@runs.filter_map(run => run)) }
+pub fn Tables.formats(self) -> FormatTable { FormatTable(@records.filter_map(record => record)) }
 
-fn Tables.damaged_records(self) -> Int { @runs.count(run => run is none) + @lost_runs }
+fn Tables.damaged_records(self) -> Int {
+  @records.count(record => record is none) + @cut_off_records
+}
 
 pub fn read_tables(file: [u8]) -> Tables {
   claim if layout_of(file) is some(found) {
     succeeds
       and result.pieces == found.pieces
       and result.footnotes == found.footnotes
-      and result.runs == found.runs
+      and result.records == found.records
   } else {
     fails
   }
@@ -76,22 +78,29 @@ pub fn read_tables(file: [u8]) -> Tables {
   head = header.read(file) else fail Unreadable.header
   start = Int(head.tables_at)
   footnotes_start = start + Int(head.piece_count) * piece_table.entry_size
-  runs_start = footnotes_start + Int(head.footnote_count) * footnote_table.entry_size
-  if start < header.size or runs_start > file.size { fail Unreadable.tables }
-  if crc.crc32(0, file[start..runs_start]) != head.checksum { fail Unreadable.tables }
+  records_start = footnotes_start + Int(head.footnote_count) * footnote_table.entry_size
+  if start < header.size or records_start > file.size { fail Unreadable.tables }
+  if crc.crc32(0, file[start..records_start]) != head.checksum { fail Unreadable.tables }
 
   pieces = read_pieces(file[start..footnotes_start], start)
   if piece_table.any_overlap(pieces.map(entry => entry.piece)) { fail Unreadable.tables }
-  footnotes = read_footnotes(file[footnotes_start..runs_start])
-  present = min(Int(head.run_count), (file.size - runs_start) / format_table.record_size)
-  runs = List.filled_by(
+  footnotes = read_footnotes(file[footnotes_start..records_start])
+  present = min(Int(head.record_count), (file.size - records_start) / format_table.record_size)
+  records = List.filled_by(
     present,
-    index => format_table.read_record(file, runs_start + index * format_table.record_size),
+    index => format_table.read_record(file, records_start + index * format_table.record_size),
   )
 
-  end = runs_start + Int(head.run_count) * format_table.record_size
+  end = records_start + Int(head.record_count) * format_table.record_size
   trailing = if end < file.size { Trailing { start: end, end: file.size } } else { none }
-  Tables { pieces, footnotes, runs_start, runs, lost_runs: head.run_count - present, trailing }
+  Tables {
+    pieces,
+    footnotes,
+    records_start,
+    records,
+    cut_off_records: head.record_count - present,
+    trailing,
+  }
 }
 
 fn read_pieces(table: [u8], tables_at: Int) -> List<PieceEntry> {
@@ -187,7 +196,8 @@ fn read_footnote_texts(
   formats: FormatTable,
 ) -> (Map<u32, List<Character>>, Size) {
   proved require every character: Span {
-    formats.format_at(character) == format_table.format_from(layout.present(tables.runs), character)
+    formats.format_at(character)
+      == format_table.format_from(layout.present(tables.records), character)
   }
 
   proved require every entry in tables.pieces { entry.piece.span.start >= 32 }

@@ -1,6 +1,6 @@
 import ./markup { parse_bill }
 import ./printing { marked_text }
-import ./samples { file_of, piece, run }
+import ./samples { file_of, piece, record }
 import ./writer
 
 fn shown(file: [u8]) -> Text {
@@ -14,10 +14,11 @@ test "a clean file reads back" {
   expect read_bill(writer.clean_file(bill)).retyped() == bill
 }
 
-test "pieces give the order, and a run crosses pieces, encodings and deleted text" {
+test "pieces give the order, and a record crosses pieces, encodings and deleted text" {
   pieces = [piece(38, 42, :two_bytes), piece(32, 34), piece(36, 38)]
-  runs = [run(32, 33, :plain), run(33, 40, :struck), run(40, 42, :underlined)]
-  expect shown(file_of("cdXXefa\u{0}b\u{0}", pieces, runs: runs)) == `[-a-]{+b+}c[-def-]` + "\n"
+  records = [record(32, 33, :plain), record(33, 40, :struck), record(40, 42, :underlined)]
+  expect shown(file_of("cdXXefa\u{0}b\u{0}", pieces, records: records))
+    == `[-a-]{+b+}c[-def-]` + "\n"
 }
 
 test "footnotes are numbered in reading order, and not in their table's" {
@@ -26,7 +27,7 @@ test "footnotes are numbered in reading order, and not in their table's" {
     Footnote { reference: 32, piece_count: 1 },
     Footnote { reference: 33, piece_count: 1 },
   ]
-  expect shown(file_of("\u{2}\u{2}ab", pieces, footnotes, [run(32, 36, :plain)]))
+  expect shown(file_of("\u{2}\u{2}ab", pieces, footnotes, [record(32, 36, :plain)]))
     == "[^1][^2]\n\n[Footnotes]\n[^1] b\n[^2] a\n"
 }
 
@@ -53,10 +54,10 @@ test "a piece can't reach into the tables, even with the right checksum" {
 }
 
 test "a formatting record that the header doesn't count is no part of the table" {
-  var file = file_of("ab", [piece(32, 34)], runs: [run(32, 33, :plain)])
+  var file = file_of("ab", [piece(32, 34)], records: [record(32, 33, :plain)])
 
   // If they were read, one would give the b a format, and the other would put the a in doubt.
-  format_table.append_records(edit file, [run(33, 34, :struck), run(32, 33, :underlined)])
+  format_table.append_records(edit file, [record(33, 34, :struck), record(32, 33, :underlined)])
   expect shown(file) == "a[?b?]\n"
 }
 
@@ -64,15 +65,15 @@ test "a changed byte makes just its record's passage uncertain, or else is refus
   passages: List<Text> = ["a", "[-bb-]", "c", `{+“d”+}`, "e"]
   uncertain: List<Text> = ["[?a?]", "[?bb?]", "[?c?]", "[?“d”?]", "[?e?]"]
   whole = writer.clean_file(parse_bill(passages.join("")))
-  runs_start = whole.size - passages.size * format_table.record_size
+  records_start = whole.size - passages.size * format_table.record_size
   flipped = each(u8(1), 0x80, 0xff)
   for position in 0..whole.size {
     var file = copy whole, expected = copy passages
     file[position] ^= flipped
-    if position < runs_start {
+    if position < records_start {
       expect read_bill(file) fails _
     } else {
-      record = (position - runs_start) / format_table.record_size
+      record = (position - records_start) / format_table.record_size
       expected[record] = uncertain[record]
       expect shown(file) == expected.join("") + "\n"
     }

@@ -6,7 +6,7 @@ import ./markup { parse_bill }
 import ./model_marks { marked_passages }
 import ./piece_table { Piece }
 import ./printing
-import ./samples { file_of, piece, run }
+import ./samples { file_of, piece, record }
 import ./writer
 
 fn salvaged_text(file: [u8]) -> Text {
@@ -26,7 +26,7 @@ test "damaged pieces share their marks only if they're consecutive in one text" 
     Footnote { reference: 35, piece_count: 1 },
   ]
 
-  file = file_of("b\u{2}a\u{2}xyz", pieces, footnotes, [run(32, 39, :plain)])
+  file = file_of("b\u{2}a\u{2}xyz", pieces, footnotes, [record(32, 39, :plain)])
   expect salvaged_text(flipped(file, [32, 34])) == "[!`c!][^xy^][^z^]"
   expect salvaged_text(flipped(file, [33, 34])) == "[!`!]b[![^xy^]!][^z^]"
   expect salvaged_text(flipped(file, [35, 36, 37, 38])) == `ab[^[!yx!]^][![^[!\{!]^]!]`
@@ -60,10 +60,10 @@ fn Model.has_changed(self, span: Span) -> Bool {
 }
 
 fn Model.format_of(self, start: Int, end: Int) -> Format {
-  runs = @tables.runs.filter_map(each => each)
-  covering = runs.first_where(each => each.span.start <= start and end <= each.span.end)
+  records = @tables.records.filter_map(each => each)
+  covering = records.first_where(each => each.span.start <= start and end <= each.span.end)
     else return :uncertain
-  if runs.count(each => each.span.overlaps(covering.span)) > 1 { return :uncertain }
+  if records.count(each => each.span.overlaps(covering.span)) > 1 { return :uncertain }
   covering.format
 }
 

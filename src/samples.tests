@@ -2,7 +2,7 @@
 import ./bill { Format }
 import ./encoding { Encoding }
 import ./footnote_table { Footnote }
-import ./format_table { Run }
+import ./format_table { FormatRecord }
 import ./header
 import ./piece_table { Piece }
 import ./span { Span }
@@ -12,8 +12,8 @@ pub fn piece(start: u32, end: u32, stored_as: Encoding = :one_byte) -> Piece {
   Piece { span: Span { start, end }, encoding: stored_as }
 }
 
-pub fn run(start: u32, end: u32, format: Format) -> Run {
-  Run { span: Span { start, end }, format }
+pub fn record(start: u32, end: u32, format: Format) -> FormatRecord {
+  FormatRecord { span: Span { start, end }, format }
 }
 
 // Makes a file whose text starts at 32, with any tables at all and the right checksums.
@@ -21,10 +21,10 @@ pub fn file_of(
   text: [u8],
   pieces: [Piece],
   footnotes: [Footnote] = [],
-  runs: [Run] = [],
+  records: [FormatRecord] = [],
 ) -> List<u8> {
   var file = List.filled(header.size, u8(0))
   file.extend(text)
-  writer.append_tables(edit file, pieces, footnotes, runs)
+  writer.append_tables(edit file, pieces, footnotes, records)
   file
 }

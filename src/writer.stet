@@ -5,7 +5,7 @@ import crc
 import ./bill { Bill, Character, count_references, count_stored_at, letter_of }
 import ./encoding { Encoding }
 import ./footnote_table { Footnote }
-import ./format_table { Run }
+import ./format_table { FormatRecord }
 import ./header { Header }
 import ./layout { Layout, damaged_records_in, end_of_save_in }
 import ./piece_table { Piece, holds_letter, is_joined_from }
@@ -64,23 +64,23 @@ pub fn fast_save(take file: List<u8>, bill: Bill) -> List<u8> {
   claim if succeeds { has_short_pieces(result) }
   claim if has_room(old file.size, bill) { succeeds }
 
-  var runs = List<Run>(), footnotes = List<Footnote>()
-  body = store(edit file, edit runs, bill.body)
+  var records = List<FormatRecord>(), footnotes = List<Footnote>()
+  body = store(edit file, edit records, bill.body)
   var pieces = piece_table.joined(body)
   spec var notes = List<List<Piece>>()  // The places of each footnote's characters.
   for index, character in bill.body {
     // Saving a footnote disturbs nothing that was saved before it.
-    invariant keeps_text(file, old file) and are_saved(bill, body, notes, file, runs)
+    invariant keeps_text(file, old file) and are_saved(bill, body, notes, file, records)
     invariant has_references(footnotes, bill.body[..index], body)
     invariant has_pieces(pieces, footnotes, body, notes)
-    invariant has_each_byte(pieces, runs, bill, notes.size, old file.size, file.size)
-    invariant runs.size
+    invariant has_each_byte(pieces, records, bill, notes.size, old file.size, file.size)
+    invariant records.size
       == bill.body.size + bill.footnotes[..notes.size].sum(footnote => footnote.size)
-    invariant pieces.size <= runs.size and file.size <= old file.size + 4 * runs.size
+    invariant pieces.size <= records.size and file.size <= old file.size + 4 * records.size
     invariant piece_table.are_short(pieces)
 
     if character.glyph is not :reference { continue }
-    places = store(edit file, edit runs, bill.footnotes[footnotes.size])
+    places = store(edit file, edit records, bill.footnotes[footnotes.size])
     footnote_pieces = piece_table.joined(places)
     footnote = Footnote {
       reference: body[index].span.start,
@@ -94,27 +94,27 @@ pub fn fast_save(take file: List<u8>, bill: Bill) -> List<u8> {
   }
 
   proof stored_once(bill, old file, file.size, pieces)
-  spec (text, characters) = (file, runs)
-  saved_runs = format_table.runs_to_save(runs)
-  append_tables(edit file, pieces, footnotes, saved_runs)
+  spec (text, characters) = (file, records)
+  saved_records = format_table.records_to_save(records)
+  append_tables(edit file, pieces, footnotes, saved_records)
   proof all_stay_saved(bill, body, notes, text, characters, file, characters)
-  proof reads_back(bill, file, pieces, footnotes, saved_runs, characters, body, notes)
+  proof reads_back(bill, file, pieces, footnotes, saved_records, characters, body, notes)
   file
 }
 
 // Appends the characters that aren't in the file yet, and returns where each character is. It also
-// adds a run for each.
-fn store(edit file: List<u8>, edit runs: List<Run>, text: [Character]) -> List<Piece> {
+// adds a record for each.
+fn store(edit file: List<u8>, edit records: List<FormatRecord>, text: [Character]) -> List<Piece> {
   proved require file.size >= 32 and bill.text_is_in(text, file)
-  claim file.starts_with(old file) and runs.starts_with(old runs)
+  claim file.starts_with(old file) and records.starts_with(old records)
   claim if succeeds {
-    result.size == text.size and runs.size == old runs.size + text.size
+    result.size == text.size and records.size == old records.size + text.size
   }
 
   claim file.size <= old file.size + 4 * text.size and (succeeds or file.size >= 1 << 32)
   claim if succeeds {
-    is_saved(text, result, file, runs)
-      and adds_bytes(result, text, old file.size, file.size, old runs, runs)
+    is_saved(text, result, file, records)
+      and adds_bytes(result, text, old file.size, file.size, old records, records)
   }
 
   var places = List<Piece>(), line_encoding: Encoding? = none
@@ -127,7 +127,7 @@ fn store(edit file: List<u8>, edit runs: List<Run>, text: [Character]) -> List<P
 
     if character.stored is not none or is_line_end(character) { line_encoding = none }
     places.push(place)
-    runs.push(Run { span: place.span, format: character.format })
+    records.push(FormatRecord { span: place.span, format: character.format })
   }
 
   places
@@ -172,13 +172,18 @@ fn append_character(edit file: List<u8>, character: Character, chosen: Encoding)
 }
 
 // The formatting table goes last, so that a file that's cut short loses formatting before words.
-pub fn append_tables(edit file: List<u8>, pieces: [Piece], footnotes: [Footnote], runs: [Run]) {
+pub fn append_tables(
+  edit file: List<u8>,
+  pieces: [Piece],
+  footnotes: [Footnote],
+  records: [FormatRecord],
+) {
   require file.size >= header.size
   claim file.size >= old file.size and file[32..].starts_with((old file)[32..])
   claim succeeds
-    == [old file.size, pieces.size, footnotes.size, runs.size].all(size => size < 1 << 32)
-  claim if succeeds and can_be_tables(pieces, runs, old file.size) {
-    has_tables(file, pieces, footnotes, runs)
+    == [old file.size, pieces.size, footnotes.size, records.size].all(size => size < 1 << 32)
+  claim if succeeds and can_be_tables(pieces, records, old file.size) {
+    has_tables(file, pieces, footnotes, records)
       and damaged_records_in(file) == 0
       and end_of_save_in(file) == file.size
   }
@@ -189,13 +194,13 @@ pub fn append_tables(edit file: List<u8>, pieces: [Piece], footnotes: [Footnote]
   footnote_table.append_entries(edit file, footnotes)
   spec with_footnotes = file
   checksum = crc.crc32(0, file[tables_at..])
-  format_table.append_records(edit file, runs)
-  spec with_runs = file
+  format_table.append_records(edit file, records)
+  spec with_records = file
   head = Header {
     tables_at,
     piece_count: to_u32(pieces.size),
     footnote_count: to_u32(footnotes.size),
-    run_count: to_u32(runs.size),
+    record_count: to_u32(records.size),
     checksum,
   }
 
@@ -205,14 +210,16 @@ pub fn append_tables(edit file: List<u8>, pieces: [Piece], footnotes: [Footnote]
   prove header.header_in(file) == head
   prove file[tables_at..with_pieces.size] == with_pieces[tables_at..]
   prove file[with_pieces.size..with_footnotes.size] == with_footnotes[with_pieces.size..]
-  prove file[with_footnotes.size..] == with_runs[with_footnotes.size..]
+  prove file[with_footnotes.size..] == with_records[with_footnotes.size..]
   prove every piece in pieces {
     if 32 <= piece.span.start and piece.span.end <= tables_at {
       file[piece.span.start..piece.span.end] == (old file)[piece.span.start..piece.span.end]
     }
   }
 
-  prove if can_be_tables(pieces, runs, tables_at) { has_tables(file, pieces, footnotes, runs) } by {
+  prove if can_be_tables(pieces, records, tables_at) {
+    has_tables(file, pieces, footnotes, records)
+  } by {
     spec entries = layout.present(piece_table.entries_in(with_pieces[tables_at..]))
     prove piece_table.pieces_of(entries) == pieces
     prove entries.map(entry => entry.piece.span) == piece_table.spans_of(pieces)

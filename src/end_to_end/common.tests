@@ -42,17 +42,17 @@ pub data DrawnRecord { at: Offset, is_struck: Bool, spoiled_byte: RecordByte? }
 
 // The bill is "abcd", and "a" has an intact record. Each of the others covers another letter or a
 // deleted one, and they may overlap. Returns the file, and how many records are spoiled or cut off.
-pub fn worn_file(records: [DrawnRecord], cut: u8) -> (List<u8>, Int) {
-  runs = [samples.run(32, 33, :plain)] + records.map(record => {
-    samples.run(32 + record.at, 33 + record.at, if record.is_struck { :struck } else { :plain })
+pub fn worn_file(drawn: [DrawnRecord], cut: u8) -> (List<u8>, Int) {
+  records = [samples.record(32, 33, :plain)] + drawn.map(each => {
+    samples.record(32 + each.at, 33 + each.at, if each.is_struck { :struck } else { :plain })
   })
 
-  var file = samples.file_of("abcdxxxx", [samples.piece(32, 36)], runs: runs), damaged = 0
-  size = file.size - cut % (13 * records.size + 1)
-  for index, record in records {
-    start = file.size - 13 * (records.size - index)
-    if record.spoiled_byte is some(byte) { file[start + byte] ^= 1 }
-    if record.spoiled_byte is not none or start + 13 > size { damaged += 1 }
+  var file = samples.file_of("abcdxxxx", [samples.piece(32, 36)], records: records), damaged = 0
+  size = file.size - cut % (13 * drawn.size + 1)
+  for index, each in drawn {
+    start = file.size - 13 * (drawn.size - index)
+    if each.spoiled_byte is some(byte) { file[start + byte] ^= 1 }
+    if each.spoiled_byte is not none or start + 13 > size { damaged += 1 }
   }
 
   file.truncate(size)

@@ -15,14 +15,14 @@ with scenarios
 // Two records disagree on whether "not " is struck. The one that says it isn't ends the file.
 fn disputed_ban_on_suing() -> List<u8> {
   text = "x".repeat(27) + "Each employer shall not sue." + "x".repeat(14)
-  runs = [
-    samples.run(57, 79, :plain),
-    samples.run(79, 83, :struck),
-    samples.run(83, 99, :plain),
-    samples.run(79, 83, :plain),
+  records = [
+    samples.record(57, 79, :plain),
+    samples.record(79, 83, :struck),
+    samples.record(83, 99, :plain),
+    samples.record(79, 83, :plain),
   ]
 
-  samples.file_of(text, [samples.piece(59, 87)], runs: runs)
+  samples.file_of(text, [samples.piece(59, 87)], records: records)
 }
 
 test "a damaged formatting table is reported, and the bill is still shown" {

@@ -2,7 +2,7 @@
 part of reader
 
 pub spec fn Tables.layout(self) -> Layout {
-  Layout { pieces: @pieces, footnotes: @footnotes, runs: @runs }
+  Layout { pieces: @pieces, footnotes: @footnotes, records: @records }
 }
 
 // The footnotes from this row on have their pieces and their text, and no two share a reference.

@@ -11,7 +11,7 @@ proof fn new_checksums_give_the_same_bill(
 ) {
   require pieces_of(resummed.pieces) == pieces_of(found.pieces)
     and resummed.footnotes == found.footnotes
-    and resummed.runs == found.runs
+    and resummed.records == found.records
   require keeps_sound_pieces(mended, file, found.pieces)
   require are_whole(mended, pieces_of(resummed.pieces)) and resummed.gives_bill(mended, bill)
   claim is_left_of(bill, file, found)

@@ -1,18 +1,23 @@
 // Why a file that has been saved gives the same bill.
 part of writer
 
-spec fn can_be_tables(pieces: [Piece], runs: [Run], tables_at: Int) -> Bool {
+spec fn can_be_tables(pieces: [Piece], records: [FormatRecord], tables_at: Int) -> Bool {
   span.are_apart(piece_table.spans_of(pieces))
     and pieces.all(piece => 32 <= piece.span.start and piece.span.end <= tables_at)
-    and runs.all(run => run.format is not :uncertain)
+    and records.all(record => record.format is not :uncertain)
 }
 
-spec fn has_tables(file: [u8], pieces: [Piece], footnotes: [Footnote], runs: [Run]) -> Bool {
+spec fn has_tables(
+  file: [u8],
+  pieces: [Piece],
+  footnotes: [Footnote],
+  records: [FormatRecord],
+) -> Bool {
   layout.layout_of(file) is some(found)
     and piece_table.pieces_of(found.pieces) == pieces
     and found.pieces.all(entry => entry.is_intact(file))
     and found.footnotes == footnotes
-    and found.runs == runs.map(run => some(run))
+    and found.records == records.map(record => some(record))
 }
 
 // Nothing after the header has changed, though there may be more.
@@ -20,12 +25,12 @@ spec fn keeps_text(file: [u8], earlier: [u8]) -> Bool {
   32 <= earlier.size <= file.size and file[32..].starts_with(earlier[32..])
 }
 
-// Each character is in its place, and has a run of its own.
-spec fn is_saved(text: [Character], places: [Piece], file: [u8], runs: [Run]) -> Bool {
+// Each character is in its place, and has a record of its own.
+spec fn is_saved(text: [Character], places: [Piece], file: [u8], records: [FormatRecord]) -> Bool {
   places.size == text.size and every i, place in places {
     place.span.start >= 32
       and holds_letter(file, place, letter_of(text[i].glyph))
-      and runs.has(Run { span: place.span, format: text[i].format })
+      and records.has(FormatRecord { span: place.span, format: text[i].format })
   }
 }
 
@@ -35,11 +40,11 @@ spec fn are_saved(
   body: [Piece],
   notes: [List<Piece>],
   file: [u8],
-  runs: [Run],
+  records: [FormatRecord],
 ) -> Bool {
-  is_saved(whole.body, body, file, runs)
+  is_saved(whole.body, body, file, records)
     and notes.size <= whole.footnotes.size
-    and every row, places in notes { is_saved(whole.footnotes[row], places, file, runs) }
+    and every row, places in notes { is_saved(whole.footnotes[row], places, file, records) }
 }
 
 proof fn all_stay_saved(
@@ -47,38 +52,38 @@ proof fn all_stay_saved(
   body: [Piece],
   notes: [List<Piece>],
   file: [u8],
-  runs: [Run],
+  records: [FormatRecord],
   later: [u8],
-  more_runs: [Run],
+  more_records: [FormatRecord],
 ) {
-  require are_saved(whole, body, notes, file, runs)
+  require are_saved(whole, body, notes, file, records)
     and keeps_text(later, file)
-    and more_runs.starts_with(runs)
-  claim are_saved(whole, body, notes, later, more_runs)
+    and more_records.starts_with(records)
+  claim are_saved(whole, body, notes, later, more_records)
 }
 
-// The places have the bytes that the text had already, and the new ones in start..end. The runs
+// The places have the bytes that the text had already, and the new ones in start..end. The records
 // have gained the same bytes.
 spec fn adds_bytes(
   places: [Piece],
   text: [Character],
   start: Int,
   end: Int,
-  earlier_runs: [Run],
-  runs: [Run],
+  earlier_records: [FormatRecord],
+  records: [FormatRecord],
 ) -> Bool {
   every at: u32 {
     added = depth(piece_table.spans_of(places), at)
     added == count_stored_at(text, at) + Int(start <= at < end)
-      and depth(format_table.spans_of(runs), at)
-        == depth(format_table.spans_of(earlier_runs), at) + added
+      and depth(format_table.spans_of(records), at)
+        == depth(format_table.spans_of(earlier_records), at) + added
   }
 }
 
 // The same, for the body and the first `count` footnotes together.
 spec fn has_each_byte(
   pieces: [Piece],
-  runs: [Run],
+  records: [FormatRecord],
   whole: Bill,
   count: Int,
   start: Int,
@@ -86,7 +91,7 @@ spec fn has_each_byte(
 ) -> Bool {
   0 <= count <= whole.footnotes.size and every at: u32 {
     used = depth(piece_table.spans_of(pieces), at)
-    used == depth(format_table.spans_of(runs), at)
+    used == depth(format_table.spans_of(records), at)
       and used
         == count_stored_at(whole.body, at)
           + whole.footnotes[..count].sum(text => count_stored_at(text, at))
@@ -172,16 +177,17 @@ proof fn reads_back(
   file: [u8],
   pieces: [Piece],
   footnotes: [Footnote],
-  runs: [Run],
-  characters: [Run],
+  records: [FormatRecord],
+  characters: [FormatRecord],
   body: [Piece],
   notes: [List<Piece>],
 ) {
-  require has_tables(file, pieces, footnotes, runs) and has_pieces(pieces, footnotes, body, notes)
+  require has_tables(file, pieces, footnotes, records)
+    and has_pieces(pieces, footnotes, body, notes)
   require has_references(footnotes, whole.body, body) and notes.size == whole.footnotes.size
   require are_saved(whole, body, notes, file, characters)
   require every character in characters {
-    format_table.format_from(runs, character.span) == character.format
+    format_table.format_from(records, character.span) == character.format
   }
 
   claim layout.layout_of(file) is some(found) and found.is_readable(file)
@@ -193,7 +199,7 @@ proof fn reads_back(
 
   found = layout.layout_of(file) else return
   places_are_read(whole, file, found, characters, body, notes)
-  prove layout.present(found.runs) == runs
+  prove layout.present(found.records) == records
   layout.pieces_are_well_placed(file, found)
   layout.body_is_apart(file, found)
   rows_are_found(footnotes, whole.body, body)
@@ -234,7 +240,7 @@ proof fn same_bill(
   whole: Bill,
   file: [u8],
   found: Layout,
-  characters: [Run],
+  characters: [FormatRecord],
   body: [Piece],
   notes: [List<Piece>],
 ) {
@@ -250,7 +256,7 @@ proof fn same_bill(
   }
 
   require every character in characters {
-    format_table.format_from(layout.present(found.runs), character.span) == character.format
+    format_table.format_from(layout.present(found.records), character.span) == character.format
   }
 
   claim recovered.reads_like(whole)
@@ -304,7 +310,7 @@ proof fn places_are_read(
   whole: Bill,
   file: [u8],
   found: Layout,
-  characters: [Run],
+  characters: [FormatRecord],
   body: [Piece],
   notes: [List<Piece>],
 ) {
@@ -332,11 +338,11 @@ proof fn same_letters(
   file: [u8],
   found: Layout,
   places: [Piece],
-  characters: [Run],
+  characters: [FormatRecord],
 ) {
   require found.gives_text(file, places, recovered) and is_saved(text, places, file, characters)
   require every character in characters {
-    format_table.format_from(layout.present(found.runs), character.span) == character.format
+    format_table.format_from(layout.present(found.records), character.span) == character.format
   }
 
   claim recovered.size == text.size and every i in 0..text.size {
