@@ -330,7 +330,7 @@ fn salvage(file: Path, out: Path?) -> Outcome {
     io.with_stdout(print => print(text))
   }
 
-  report_doubts(salvaged.recovered, damaged_pieces: salvaged.damaged.size)
+  report_doubts(salvaged.recovered)
 }
 
 fn inspect(file: Path) -> Outcome {
@@ -408,20 +408,21 @@ fn print_changes(recovered: Recovered) -> Outcome {
   report_doubts(recovered)
 }
 
-// Even one damaged record, trailing byte or uncertain character keeps a command from passing as a
-// plain success.
+// Even one damaged piece, damaged record, trailing byte or uncertain character keeps a command from
+// passing as a plain success.
 spec fn is_outcome_for(outcome: Outcome, recovered: Recovered) -> Bool {
-  has_doubt = recovered.damaged_records != 0
+  has_doubt = recovered.damaged_pieces != 0
+    or recovered.damaged_records != 0
     or recovered.trailing is not none
     or recovered.bill.body.any(each => each.format is :uncertain)
     or recovered.bill.footnotes.any(footnote => footnote.any(each => each.format is :uncertain))
   outcome == if has_doubt { :in_doubt } else { :done }
 }
 
-fn report_doubts(recovered: Recovered, damaged_pieces: Size = 0) -> Outcome {
-  claim if damaged_pieces > 0 { result is :in_doubt } else { is_outcome_for(result, recovered) }
+fn report_doubts(recovered: Recovered) -> Outcome {
+  claim is_outcome_for(result, recovered)
 
-  var warnings = file_warnings(recovered, damaged_pieces)
+  var warnings = file_warnings(recovered)
   uncertain = recovered.bill.count_uncertain()
   if uncertain > 0 {
     warnings.push("the formatting of {uncertain.with_noun("character", "characters")} is uncertain")
@@ -432,7 +433,7 @@ fn report_doubts(recovered: Recovered, damaged_pieces: Size = 0) -> Outcome {
 }
 
 // What's wrong with the file that a bill was read from.
-fn file_warnings(recovered: Recovered, damaged_pieces: Size = 0) -> List<Text> {
+fn file_warnings(recovered: Recovered) -> List<Text> {
   var warnings = List<Text>()
   if recovered.trailing is some(Trailing { start, end }) {
     warnings.push(
@@ -440,10 +441,10 @@ fn file_warnings(recovered: Recovered, damaged_pieces: Size = 0) -> List<Text> {
     )
   }
 
-  match damaged_pieces {
+  match recovered.damaged_pieces {
     0 => {}
     1 => warnings.push("1 piece of text is damaged")
-    else => warnings.push("{damaged_pieces} pieces of text are damaged")
+    else => warnings.push("{recovered.damaged_pieces} pieces of text are damaged")
   }
 
   match recovered.damaged_records {

@@ -143,10 +143,14 @@ fn read_footnotes(table: [u8]) -> List<Footnote> {
   footnotes
 }
 
-// `damaged_records` counts the formatting records that are spoiled or cut off. Any of them may have
-// contradicted one that's believed, so they put the bill in doubt even if none of it is uncertain.
-// So do `trailing` bytes, which may hold later edits.
-pub data Recovered { bill: Bill, damaged_records: Int, trailing: Trailing? }
+// A bill, and all that's wrong with its file. Any of that puts the bill in doubt, even if none of
+// it is uncertain.
+pub data Recovered {
+  bill: Bill,
+  damaged_pieces: Size,  // Their text fails its checksum, so only a salvaged bill has any.
+  damaged_records: Int,  // They're spoiled or cut off, and may have contradicted a believed one.
+  trailing: Trailing?,   // These bytes may hold later edits.
+}
 
 pub fn read_bill(file: [u8]) -> Bill { recover(file).bill }
 
@@ -158,7 +162,10 @@ pub fn recover(file: [u8]) -> Recovered {
 
   claim if succeeds { result.bill.is_stored_in(file) }
   claim if succeeds { damaged_records_in(file) == result.damaged_records }
-  claim if succeeds { layout.damaged_pieces_in(file) == 0 }
+  claim if succeeds {
+    layout.damaged_pieces_in(file) == 0 and result.damaged_pieces == 0
+  }
+
   claim if succeeds { is_trailing_in(file, result.trailing) }
 
   tables = read_tables(file)
@@ -171,6 +178,7 @@ pub fn recover_with(file: [u8], take tables: Tables) -> Recovered {
   claim succeeds == (old tables).layout().is_readable(file)
   claim if succeeds { (old tables).layout().gives_bill(file, result.bill) }
   claim if succeeds { result.bill.is_stored_in(file) }
+  claim if succeeds { result.damaged_pieces == 0 }
   claim if succeeds { result.damaged_records == (old tables).damaged_records() }
   claim if succeeds { result.trailing == old tables.trailing }
   claim if succeeds {
@@ -186,7 +194,12 @@ pub fn recover_with(file: [u8], take tables: Tables) -> Recovered {
   body = read_text(file, tables.pieces[..body_size], formats)
   proof parts_make_the_bill(file, tables.layout(), body, unattached)
   _ = take tables  // They can be large, so they're freed before the bill is put together.
-  Recovered { bill: attach_footnotes(body, unattached), damaged_records, trailing }
+  Recovered {
+    bill: attach_footnotes(body, unattached),
+    damaged_pieces: 0,
+    damaged_records,
+    trailing,
+  }
 }
 
 // Returns the footnotes by the file positions of their references, and how many pieces are left.

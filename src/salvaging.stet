@@ -73,6 +73,10 @@ pub fn salvage(take file: List<u8>) -> Salvaged {
   claim if succeeds { reader.is_trailing_in(old file, result.recovered.trailing) }
   claim if succeeds { layout.damaged_pieces_in(old file) == result.damaged.size }
   claim if succeeds {
+    layout.damaged_pieces_in(old file) == result.recovered.damaged_pieces
+  }
+
+  claim if succeeds {
     damaged_records_in(old file) == result.recovered.damaged_records
   }
 
@@ -90,7 +94,8 @@ pub fn salvage(take file: List<u8>) -> Salvaged {
   proof sorted_spans_are_the_damage(damaged, old file, saved.pieces)
 
   spec resummed = tables.layout()
-  recovered = reader.recover_with(file, tables)
+  var recovered = reader.recover_with(file, tables)
+  recovered.damaged_pieces = damaged.size  // The reader saw them only once they were mended.
   proof new_checksums_give_the_same_bill(recovered.bill, old file, saved, file, resummed)
   Salvaged { recovered, damaged }
 }

@@ -141,7 +141,7 @@ test "another program's file is salvaged as the model says, whatever its text no
 
     model = Model { sound, worn, tables: reader.read_tables(sound), bill: reader.read_bill(sound) }
     expect salvaged_text(worn) == model.printed(model.bill.body)
-    expect salvage(worn).damaged.size
+    expect salvage(worn).recovered.damaged_pieces
       == model.tables.pieces.count(entry => model.has_changed(entry.piece.span))
   }
 }
