@@ -12,7 +12,8 @@ import ./edits { Edit, Spot }
 import ./layout { damaged_pieces_in, damaged_records_in }
 import ./markup
 import ./printing
-import ./reader { Recovered, Trailing }
+import ./reader { Recovered }
+import ./reporting { Outcome, is_outcome_for, report, report_doubts }
 import ./salvaging
 import ./search { Ordinal, Target }
 import ./wording { Version, wording }
@@ -62,12 +63,6 @@ Insertion is cli.Cli {
   after as "--after PHRASE",
   nth as "--nth N",
   footnote as "--footnote N"
-}
-
-table Outcome | exit_code: u8 {
-  done        | 0
-  refused     | 1
-  in_doubt    | 3
 }
 
 // Only an edit changes a file that's already there, and then just the file that it names.
@@ -276,11 +271,9 @@ fn with_edit(saved: [u8], change: Edit, footnote: Ordinal?) -> Edited {
   }
 
   recovered = reader.recover(saved)
-  var warnings = file_warnings(recovered)
+  var warnings = reporting.file_warnings(recovered)
   revision = edits.edited(take recovered.bill, change, footnote)
-  if revision.adds_unmarked_text {
-    warnings.push("some of the new text has no marks, so it counts as existing law")
-  }
+  if revision.adds_unmarked_text { warnings.push(reporting.unmarked_text_warning) }
 
   Edited { file: writer.fast_save(saved, revision.bill), warnings }
 }
@@ -407,53 +400,3 @@ fn print_changes(recovered: Recovered) -> Outcome {
   io.with_stdout(print => print(printing.changes_text(recovered.bill)))
   report_doubts(recovered)
 }
-
-// Even one damaged piece, damaged record, trailing byte or uncertain character keeps a command from
-// passing as a plain success.
-spec fn is_outcome_for(outcome: Outcome, recovered: Recovered) -> Bool {
-  has_doubt = recovered.damaged_pieces != 0
-    or recovered.damaged_records != 0
-    or recovered.trailing is not none
-    or recovered.bill.body.any(each => each.format is :uncertain)
-    or recovered.bill.footnotes.any(footnote => footnote.any(each => each.format is :uncertain))
-  outcome == if has_doubt { :in_doubt } else { :done }
-}
-
-fn report_doubts(recovered: Recovered) -> Outcome {
-  claim is_outcome_for(result, recovered)
-
-  var warnings = file_warnings(recovered)
-  uncertain = recovered.bill.count_uncertain()
-  if uncertain > 0 {
-    warnings.push("the formatting of {uncertain.with_noun("character", "characters")} is uncertain")
-  }
-
-  for warning in warnings { report(warning) }
-  if warnings.is_empty() { :done } else { :in_doubt }
-}
-
-// What's wrong with the file that a bill was read from.
-fn file_warnings(recovered: Recovered) -> List<Text> {
-  var warnings = List<Text>()
-  if recovered.trailing is some(Trailing { start, end }) {
-    warnings.push(
-      "bytes {start}..{end} follow the last complete save, so later edits may be missing"
-    )
-  }
-
-  match recovered.damaged_pieces {
-    0 => {}
-    1 => warnings.push("1 piece of text is damaged")
-    else => warnings.push("{recovered.damaged_pieces} pieces of text are damaged")
-  }
-
-  match recovered.damaged_records {
-    0 => {}
-    1 => warnings.push("1 formatting record is damaged")
-    else => warnings.push("{recovered.damaged_records} formatting records are damaged")
-  }
-
-  warnings
-}
-
-fn report(message: Str) { io.print_error("oldbill: {message}") }
