@@ -4,66 +4,19 @@ must only panic explicitly
 import cli
 import file_details
 import io
-import system
 import unix { Metadata, ProcessControl }
 import ./anatomy
-import ./bill { Bill }
-import ./edits { Edit, Spot }
+import ./command_line { Command, Site, site, spot, target, typed_bill }
+import ./edits { Edit }
 import ./layout { damaged_pieces_in, damaged_records_in }
 import ./markup
 import ./printing
 import ./reader { Recovered }
 import ./reporting { Outcome, is_outcome_for, report, report_doubts }
 import ./salvaging
-import ./search { Ordinal, Target }
+import ./search { Ordinal }
 import ./wording { Version, wording }
 import ./writer
-
-// Recovers bills from fast-saved files. Text is marked as [-struck-], {+underlined+} or
-// [?uncertain?], and a footnote is typed as [^its text^].
-type Command =
-  | create(file: cli.File, source: cli.File?)  // make a file from marked text (or standard input)
-  | show(file: cli.File)  // print the bill with its marks
-  | before(file: cli.File)  // print the wording before amendment
-  | after(file: cli.File)  // print the wording after amendment
-  | changes(file: cli.File)  // print the lines that the bill changes
-  | clean(file: cli.File, out: cli.File)  // write a new file without the drafting history
-  | salvage(file: cli.File, out: cli.File?)  // give the bill as text for create, even if damaged
-  | insert(file: cli.File, text: Text, Insertion)  // add marked text, at the end unless told where
-  | delete(file: cli.File, phrase: Text, Scope)  // take words out of the draft altogether
-  | strike(file: cli.File, phrase: Text, Scope)  // strike words, which stay in the bill
-  | underline(file: cli.File, phrase: Text, Scope)  // underline words
-  | plain(file: cli.File, phrase: Text, Scope)  // make words plain, even if they were uncertain
-  | inspect(file: cli.File)  // list the file's pieces, footnotes and formatting records
-  | damage(file: cli.File, n: Int, out: cli.File, Damage)  // copy it, spoiling formatting record N
-
-data Scope {
-  nth: Ordinal?,       // use the phrase's Nth occurrence
-  footnote: Ordinal?,  // edit footnote N instead of the body
-}
-
-data Insertion {
-  before: Text?,       // insert before this phrase
-  after: Text?,        // insert after this phrase
-  nth: Ordinal?,       // use the phrase's Nth occurrence
-  footnote: Ordinal?,  // edit footnote N instead of the body
-}
-  where before is none or after is none, "give --before or --after, but not both",
-    nth is none or before is not none or after is not none, "--nth needs --before or --after"
-
-data Damage {
-  text: Bool,  // flip the lowest bit of the text's byte at position N instead
-}
-
-Command is cli.Cli
-Scope is cli.Cli { nth as "--nth N", footnote as "--footnote N" }
-
-Insertion is cli.Cli {
-  before as "--before PHRASE",
-  after as "--after PHRASE",
-  nth as "--nth N",
-  footnote as "--footnote N"
-}
 
 // Only an edit changes a file that's already there, and then just the file that it names.
 claim never uses files except [
@@ -146,10 +99,8 @@ fn run(command: Command) -> Outcome {
     :salvage(file, out) => salvage(file.path(), out?.path())
     :inspect(file) => inspect(file.path())
     :damage(file, number, out, options) => damage(file.path(), site(number, options), out.path())
-    :insert(file, text, options) => {
-      inserted = markup.parse_bill(argument_text(text))
-      save_edit(file.path(), :insert(inserted, spot(options)), options.footnote)
-    }
+    :insert(file, text, options) =>
+      save_edit(file.path(), :insert(typed_bill(text), spot(options)), options.footnote)
     :delete(file, phrase, scope) =>
       save_edit(file.path(), :delete(target(phrase, scope.nth)), scope.footnote)
     :strike(file, phrase, scope) =>
@@ -159,24 +110,6 @@ fn run(command: Command) -> Outcome {
     :plain(file, phrase, scope) =>
       save_edit(file.path(), :make_plain(target(phrase, scope.nth)), scope.footnote)
   }
-}
-
-// Bytes that aren't UTF-8 arrive as stand-in characters, which mustn't end up in a bill.
-fn argument_text(argument: Str) -> Text { markup.as_text(system.raw_name_bytes(argument)) }
-
-fn target(phrase: Str, nth: Ordinal?) -> Target {
-  Target { phrase: markup.parse_phrase(argument_text(phrase)), nth }
-}
-
-fn spot(options: Insertion) -> Spot {
-  if options.before is some(phrase) { return :before(target(phrase, options.nth)) }
-  if options.after is some(phrase) { return :after(target(phrase, options.nth)) }
-  :end
-}
-
-fn site(number: Int, options: Damage) -> Site {
-  if options.text { return :text_byte(number) }
-  :record(Ordinal.of(number) else fail cli.invalid("oldbill", "N: has to be 1 or more"))
 }
 
 fn save_edit(file: Path, change: Edit, footnote: Ordinal?) -> Outcome {
@@ -331,8 +264,6 @@ fn inspect(file: Path) -> Outcome {
   io.with_stdout(print => print(listing))
   :done
 }
-
-type Site = record(Ordinal) | text_byte(Int)
 
 fn damage(file: Path, site: Site, out: Path) -> Outcome {
   Input { contents, is_private } = read_input(file)
