@@ -208,7 +208,7 @@ fn Session.make_edit(edit self, step: Step) {
     change = edit_cells(edit @model, step, is_footnote: false)
   }
 
-  changed = edits.edited(reader.read_bill(@file), change else return, number).bill
+  changed = edits.edited_bill(reader.read_bill(@file), change else return, number).bill
   saved = writer.fast_save(@file, changed)
   expect saved[32..].starts_with(@file[32..])
   @file = saved

@@ -96,10 +96,10 @@ spec fn has_edited_footnotes(now: Bill, was: Bill, change: Edit) -> Bool {
 
 // `adds_unmarked_text` means that a plain character was put inside a struck or underlined passage,
 // where it counts as existing law.
-pub data Revision { bill: Bill, adds_unmarked_text: Bool = false }
+pub data EditedBill { bill: Bill, adds_unmarked_text: Bool = false }
 
 // Edits the footnote with this number, or else the body.
-pub fn edited(take bill: Bill, change: Edit, footnote: Ordinal?) -> Revision {
+pub fn edited_bill(take bill: Bill, change: Edit, footnote: Ordinal?) -> EditedBill {
   claim if footnote is none {
     succeeds == can_make(change, old bill.body)
       and if succeeds {
@@ -138,10 +138,10 @@ pub fn edited(take bill: Bill, change: Edit, footnote: Ordinal?) -> Revision {
   changed = with_body_edited(Bill(text, []), change)
   if not changed.bill.footnotes.is_empty() { fail Refusal.footnote_in_footnote }
   bill.set_footnote(number - 1, changed.bill.body)
-  Revision { bill, adds_unmarked_text: changed.adds_unmarked_text }
+  EditedBill { bill, adds_unmarked_text: changed.adds_unmarked_text }
 }
 
-fn with_body_edited(take bill: Bill, change: Edit) -> Revision {
+fn with_body_edited(take bill: Bill, change: Edit) -> EditedBill {
   claim succeeds == can_make(change, old bill.body)
   claim if succeeds { is_edited_text(result.bill.body, old bill.body, change) }
   claim if succeeds { has_edited_footnotes(result.bill, old bill, change) }
@@ -168,7 +168,7 @@ fn with_body_edited(take bill: Bill, change: Edit) -> Revision {
       adds_unmarked_text =
         is_inside_change(bill.body, at) and inserted.body.any(each => each.format is :plain)
       bill.splice(at, at, inserted)
-      return Revision { bill, adds_unmarked_text }
+      return EditedBill { bill, adds_unmarked_text }
     }
     :delete(target) => {
       passage = search.find(bill.body, target)
@@ -184,7 +184,7 @@ fn with_body_edited(take bill: Bill, change: Edit) -> Revision {
     }
   }
 
-  Revision { bill }
+  EditedBill { bill }
 }
 
 // The characters on both sides of `at` are struck, or both are underlined.

@@ -5,7 +5,7 @@ fn words(phrase: Str, nth: Ordinal? = none) -> Target {
 }
 
 fn applied(source: Str, change: Edit, footnote: Ordinal? = none) -> Bill {
-  edited(parse_bill(source), change, footnote).bill
+  edited_bill(parse_bill(source), change, footnote).bill
 }
 
 test "inserted text has its own formatting, and its footnotes take their turn" {

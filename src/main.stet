@@ -102,19 +102,19 @@ fn run(command: Command) -> Outcome {
     :inspect(file) => inspect(file.path())
     :damage(file, number, out, options) => damage(file.path(), site(number, options), out.path())
     :insert(file, text, options) =>
-      save_edit(file.path(), :insert(typed_bill(text), spot(options)), options.footnote)
+      edit_file(file.path(), :insert(typed_bill(text), spot(options)), options.footnote)
     :delete(file, phrase, scope) =>
-      save_edit(file.path(), :delete(target(phrase, scope.nth)), scope.footnote)
+      edit_file(file.path(), :delete(target(phrase, scope.nth)), scope.footnote)
     :strike(file, phrase, scope) =>
-      save_edit(file.path(), :add_stroke(:strikeout, target(phrase, scope.nth)), scope.footnote)
+      edit_file(file.path(), :add_stroke(:strikeout, target(phrase, scope.nth)), scope.footnote)
     :underline(file, phrase, scope) =>
-      save_edit(file.path(), :add_stroke(:underline, target(phrase, scope.nth)), scope.footnote)
+      edit_file(file.path(), :add_stroke(:underline, target(phrase, scope.nth)), scope.footnote)
     :plain(file, phrase, scope) =>
-      save_edit(file.path(), :make_plain(target(phrase, scope.nth)), scope.footnote)
+      edit_file(file.path(), :make_plain(target(phrase, scope.nth)), scope.footnote)
   }
 }
 
-fn save_edit(file: Path, change: Edit, footnote: Ordinal?) -> Outcome {
+fn edit_file(file: Path, change: Edit, footnote: Ordinal?) -> Outcome {
   proved require change.is_typed()
 
   // It may start again or fail, so the warnings wait until it's saved.
@@ -144,10 +144,10 @@ fn attempt_edit(file: Path, change: Edit, footnote: Ordinal?) -> List<Text> {
   io.update(file, contents => {
     fail_if_touched(file, seen)  // It may have waited for another edit, so this saves work.
     saved = contents else fail io.error(file, :missing)
-    edited = with_edit(saved, change, footnote)
+    edited = edited_bytes(saved, change, footnote)
     fail_if_touched(file, seen)
     warnings = edited.warnings
-    take edited.file
+    take edited.bytes
   }) catch io.Error(failure) {
     // It may have failed after it replaced the file. Only the first failure is reported.
     repeat_chmod(file, original, seen) catch _ {}
@@ -194,23 +194,23 @@ fn remove_permissions(path: Path, permissions: Int) {
   }
 }
 
-data Edited { file: List<u8>, warnings: List<Text> }
+data EditedBytes { bytes: List<u8>, warnings: List<Text> }
 
-fn with_edit(saved: [u8], change: Edit, footnote: Ordinal?) -> Edited {
+fn edited_bytes(saved: [u8], change: Edit, footnote: Ordinal?) -> EditedBytes {
   proved require change.is_typed()
 
   // An edit loses nothing that the file held, and the file then reads as the edited bill.
-  claim if succeeds { result.file[32..].starts_with(saved[32..]) }
-  claim if succeeds and reader.read_bill(result.file) returns now {
-    now.reads_like(edits.edited(reader.read_bill(saved), change, footnote).bill)
+  claim if succeeds { result.bytes[32..].starts_with(saved[32..]) }
+  claim if succeeds and reader.read_bill(result.bytes) returns now {
+    now.reads_like(edits.edited_bill(reader.read_bill(saved), change, footnote).bill)
   }
 
   recovered = reader.recover(saved)
   var warnings = reporting.file_warnings(recovered)
-  revision = edits.edited(take recovered.bill, change, footnote)
-  if revision.adds_unmarked_text { warnings.push(reporting.unmarked_text_warning) }
+  edited = edits.edited_bill(take recovered.bill, change, footnote)
+  if edited.adds_unmarked_text { warnings.push(reporting.unmarked_text_warning) }
 
-  Edited { file: writer.fast_save(saved, revision.bill), warnings }
+  EditedBytes { bytes: writer.fast_save(saved, edited.bill), warnings }
 }
 
 fn create(file: Path, source: Path?) -> Outcome {
