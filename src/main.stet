@@ -1,7 +1,7 @@
 // The command line. This is the only module that touches files.
 must only panic explicitly
 
-part main/copying
+part main/copying, main/updating
 
 import cli
 import file_details
@@ -118,80 +118,9 @@ fn edit_file(file: Path, change: Edit, footnote: Ordinal?) -> Outcome {
   proved require change.is_typed()
 
   // It may start again or fail, so the warnings wait until it's saved.
-  loop {
-    warnings = attempt_edit(file, change, footnote) catch Touched {} { continue }
-    for warning in warnings { report(warning) }
-    return :done
-  }
-}
-
-data Touched {}
-data ModeLost { cause: io.Error }
-
-ModeLost is Shown {
-  fn text(self) -> LogLine { "the edit was saved, but may have undone a chmod: {@cause}" }
-}
-
-// Returns the edit's warnings. `io.update` gives the new file the mode that the old one had at the
-// start. So after a chmod this fails with `Touched`, or if it's too late for that, repeats the
-// chmod.
-fn attempt_edit(file: Path, change: Edit, footnote: Ordinal?) -> List<Text> {
-  proved require change.is_typed()
-
-  original = io.open(file)
-  seen = file_details.metadata_of(original)
-  var warnings = List<Text>()
-  io.update(file, contents => {
-    fail_if_touched(file, seen)  // It may have waited for another edit, so this saves work.
-    saved = contents else fail io.error(file, :missing)
-    edited = edited_bytes(saved, change, footnote)
-    fail_if_touched(file, seen)
-    warnings = edited.warnings
-    take edited.bytes
-  }) catch io.Error(failure) {
-    // It may have failed after it replaced the file. Only the first failure is reported.
-    repeat_chmod(file, original, seen) catch _ {}
-    fail failure
-  }
-
-  repeat_chmod(file, original, seen) catch cause { fail ModeLost { cause } }
-  warnings
-}
-
-fn fail_if_touched(path: Path, seen: Metadata) {
-  now = file_details.metadata(path, follow: true) else fail Touched {}
-  if not now.is_same_file(seen) or now.mode != seen.mode or now.changed != seen.changed {
-    fail Touched {}
-  }
-}
-
-// The file that was replaced is still open, so it shows any chmod that came before then.
-fn repeat_chmod(path: Path, original: io.File, seen: Metadata) {
-  removed = seen.mode & ~file_details.metadata_of(original).mode
-  if removed != 0 { remove_permissions(path, removed) }
-}
-
-// It never adds one, since that could undo a later chmod.
-fn remove_permissions(path: Path, permissions: Int) {
-  claim never uses files except [
-    io.open_to_write,
-    io.File.sync,
-    file_details.metadata,
-    file_details.metadata_of,
-    file_details.set_metadata,
-  ]
-  claim before io.open_to_write(opened, _, _) { opened == path }
-
-  loop {
-    file = io.open_to_write(path, create: false)
-    was = file_details.metadata_of(file)
-    file_details.set_metadata(file, mode: was.mode & ~permissions & 0o7777)
-    file.sync()
-
-    // Another edit may have replaced it already, and copied the wrong mode.
-    now = file_details.metadata(path, follow: true) else return
-    if now.is_same_file(was) { return }
-  }
+  warnings = update_file(file, saved => edited_bytes(saved, change, footnote))
+  for warning in warnings { report(warning) }
+  :done
 }
 
 data EditedBytes { bytes: List<u8>, warnings: List<Text> }
