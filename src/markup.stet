@@ -2,13 +2,10 @@
 // `[^a footnote^]`, with a backslash before a character that's meant literally.
 import scan { Scanner }
 import ./bill { Bill, Character, Format, count_references, with_stroke }
+import ./marks { Mark }
 
-table Mark  | opening: Str | closing: Str {
-  strikeout | "[-"         | "-]"
-  underline | `{+`         | "+}"
-  uncertain | "[?"         | "?]"
-  footnote  | "[^"         | "^]"
-}
+// The marks of damage are refused before any other is read.
+const typed_marks = [Mark.strikeout, :underline, :uncertain, :footnote]
 
 // `numbered` is a footnote's reference as it's printed, such as `[^2]`.
 type Token = letter(Char) | open(Mark) | close(Mark) | numbered(Int)
@@ -109,11 +106,13 @@ pub fn parse_phrase(source: Str) -> List<Symbol> {
 // `salvage` puts damaged text between `[!` and `!]`, and in a file it would pass as sound. This
 // looks ahead, so that a mistake in some other mark can't hide the need to proofread.
 fn refuse_damage_marks(source: Str) {
+  (opening, closing) = (Mark.damage.opening, Mark.damage.closing)
   var is_escaped = false
   for offset, byte in source.bytes {
-    next = source.get(offset + 1)
-    if not is_escaped and (byte, next) is ('[', some('!')) | ('!', some(']')) {
-      message = "[! and !] mark damaged text, so proofread the passage and remove the marks"
+    rest = source.bytes[offset..]
+    if not is_escaped and (rest.starts_with(opening) or rest.starts_with(closing)) {
+      message =
+        "{opening} and {closing} mark damaged text, so proofread the passage and remove the marks"
       fail scan.new(source).error_at(offset, message)
     }
 
@@ -128,12 +127,13 @@ fn format_inside(mark: Mark, outer: Format) -> Format? {
     :underline => with_stroke(outer, :underline)
     :uncertain => if outer is :plain { :uncertain } else { none }
     :footnote => :plain
+    :damage => outer
   }
 }
 
 fn next_token(edit input: Scanner) -> Token? {
   if eat_reference(edit input) is some(number) { return :numbered(number) }
-  for mark in Mark.all {
+  for mark in typed_marks {
     if input.eat(mark.opening) { return :open(mark) }
     if input.eat(mark.closing) { return :close(mark) }
   }
@@ -148,9 +148,9 @@ const hex_digits = ascii_set("0123456789abcdefABCDEF")
 
 fn eat_reference(edit input: Scanner) -> Int? {
   var ahead = input
-  if not ahead.eat("[^") { return none }
+  if not ahead.eat(Mark.footnote.opening) { return none }
   number = try ahead.eat_while(digits).to_int()
-  if not ahead.eat("]") { return none }
+  if not ahead.eat(marks.reference_closing) { return none }
   input = ahead
   number
 }
@@ -162,7 +162,7 @@ fn read_escape(edit input: Scanner) -> Char {
     some('n') => some('\n')
     some('t') => some('\t')
     some('u') => read_code_point(edit input)
-    some(letter) if letter is '[' | ']' | '{' | '}' | '\\' => some(letter)
+    some(letter) if marks.takes_backslash(letter) => some(letter)
     else => none
   }
 

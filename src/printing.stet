@@ -1,23 +1,8 @@
 // Prints a bill as text with marks. The bill's own brackets and backslashes are escaped, so any
 // bare bracket in the output is part of a mark.
-import ./bill { Bill, Character, Format, Glyph, count_references }
+import ./bill { Bill, Character, Format, Glyph, count_references, has_strikeout, has_underline }
 import ./changes { ChangedLine, changes_in }
-
-table opening(format: Format) -> Str {
-  :plain                 => ""
-  :struck                => "[-"
-  :underlined            => `{+`
-  :struck_and_underlined => `{+[-`
-  :uncertain             => "[?"
-}
-
-table closing(format: Format) -> Str {
-  :plain                 => ""
-  :struck                => "-]"
-  :underlined            => "+}"
-  :struck_and_underlined => "-]+}"
-  :uncertain             => "?]"
-}
+import ./marks { Mark }
 
 // Returns the body, and below it the numbered footnotes.
 pub fn marked_text(bill: Bill) -> Text {
@@ -26,7 +11,8 @@ pub fn marked_text(bill: Bill) -> Text {
   end_line(edit out)
   if not bill.footnotes.is_empty() { out.add("\n[Footnotes]\n") }
   for index, footnote in bill.footnotes {
-    out.add("[^{index + 1}] ")
+    add_reference(edit out, index + 1)
+    out.add(" ")
     add_passages(edit out, footnote)
     end_line(edit out)
   }
@@ -41,7 +27,7 @@ fn add_passages(edit out: Text, text: [Character]) {
     add_glyph(edit out, edit references, character.glyph)
   }
 
-  out.add(closing(format))
+  close_marks(edit out, format)
 }
 
 fn add_glyph(edit out: Text, edit references: Int, glyph: Glyph) {
@@ -49,7 +35,7 @@ fn add_glyph(edit out: Text, edit references: Int, glyph: Glyph) {
     :letter(letter) => add_letter(edit out, letter)
     :reference => {
       references += 1
-      out.add("[^{references}]")
+      add_reference(edit out, references)
     }
   }
 }
@@ -61,7 +47,8 @@ pub fn changes_text(bill: Bill) -> Text {
   for line in changed.body { add_changed_line(edit out, bill.body, line) }
   for index, lines in changed.footnotes {
     for line in lines {
-      out.add("[^{index + 1}] ")
+      add_reference(edit out, index + 1)
+      out.add(" ")
       add_changed_line(edit out, bill.footnotes[index], line)
     }
   }
@@ -84,7 +71,8 @@ fn add_changed_line(edit out: Text, text: [Character], line: ChangedLine) {
     }
   }
 
-  out.add("{closing(format)}\n")
+  close_marks(edit out, format)
+  out.add("\n")
 }
 
 // Returns the bill as `create` reads it, with each footnote in place. Damaged characters go between
@@ -110,7 +98,7 @@ fn add_source(
 
     if is_damaged(character) != in_damage {
       change_format(edit out, edit format, :plain)
-      out.add(if in_damage { "!]" } else { "[!" })
+      out.add(if in_damage { Mark.damage.closing } else { Mark.damage.opening })
       in_damage = not in_damage
     }
 
@@ -118,27 +106,43 @@ fn add_source(
     match character.glyph {
       :letter(letter) => add_letter(edit out, letter)
       :reference => {
-        out.add("[^")
+        out.add(Mark.footnote.opening)
         add_source(edit out, footnotes[references], [], is_damaged)
-        out.add("^]")
+        out.add(Mark.footnote.closing)
         references += 1
       }
     }
   }
 
-  out.add(closing(format))
-  if in_damage { out.add("!]") }
+  close_marks(edit out, format)
+  if in_damage { out.add(Mark.damage.closing) }
 }
 
 fn change_format(edit out: Text, edit current: Format, next: Format) {
   if next == current { return }
-  out.add(closing(current))
-  out.add(opening(next))
+  close_marks(edit out, current)
+  open_marks(edit out, next)
   current = next
 }
 
+fn open_marks(edit out: Text, format: Format) {
+  if format is :uncertain { out.add(Mark.uncertain.opening) }
+  if has_underline(format) { out.add(Mark.underline.opening) }
+  if has_strikeout(format) { out.add(Mark.strikeout.opening) }
+}
+
+fn close_marks(edit out: Text, format: Format) {
+  if has_strikeout(format) { out.add(Mark.strikeout.closing) }
+  if has_underline(format) { out.add(Mark.underline.closing) }
+  if format is :uncertain { out.add(Mark.uncertain.closing) }
+}
+
+fn add_reference(edit out: Text, number: Int) {
+  out.add("{Mark.footnote.opening}{number}{marks.reference_closing}")
+}
+
 fn add_letter(edit out: Text, letter: Char) {
-  if letter is '[' | ']' | '{' | '}' | '\\' {
+  if marks.takes_backslash(letter) {
     out.add("\\{letter}")
   } else if needs_code(letter) {
     out.add("\\u\{{Int(letter).hex(4)}}")
