@@ -107,6 +107,8 @@ pub fn parse_phrase(source: Str) -> List<Symbol> {
 // looks ahead, so that a mistake in some other mark can't hide the need to proofread.
 fn refuse_damage_marks(source: Str) {
   (opening, closing) = (Mark.damage.opening, Mark.damage.closing)
+  if not source.contains(opening) and not source.contains(closing) { return }  // This saves time.
+
   var is_escaped = false
   for offset, byte in source.bytes {
     rest = source.bytes[offset..]
