@@ -1,5 +1,7 @@
 // Prints a bill as text with marks. The bill's own brackets and backslashes are escaped, so any
 // bare bracket in the output is part of a mark.
+//
+// The functions that run for each character are inline, since printing is slower otherwise.
 import ./bill { Bill, Character, Format, Glyph, count_references, has_strikeout, has_underline }
 import ./changes { ChangedLine, changes_in }
 import ./marks { Mark }
@@ -7,37 +9,25 @@ import ./marks { Mark }
 // Returns the body, and below it the numbered footnotes.
 pub fn marked_text(bill: Bill) -> Text {
   var out = ""
-  add_passages(edit out, bill.body)
+  add_text(edit out, bill.body, no_damage)
   end_line(edit out)
   if not bill.footnotes.is_empty() { out.add("\n[Footnotes]\n") }
   for index, footnote in bill.footnotes {
     add_reference(edit out, index + 1)
     out.add(" ")
-    add_passages(edit out, footnote)
+    add_text(edit out, footnote, no_damage)
     end_line(edit out)
   }
 
   out
 }
 
-fn add_passages(edit out: Text, text: [Character]) {
-  var format = Format.plain, references = 0
-  for character in text {
-    change_format(edit out, edit format, character.format)
-    add_glyph(edit out, edit references, character.glyph)
-  }
-
-  close_marks(edit out, format)
-}
-
-fn add_glyph(edit out: Text, edit references: Int, glyph: Glyph) {
-  match glyph {
-    :letter(letter) => add_letter(edit out, letter)
-    :reference => {
-      references += 1
-      add_reference(edit out, references)
-    }
-  }
+// Adds the body or a footnote, and numbers any references from 1.
+fn add_text(edit out: Text, text: [Character], is_damaged: readonly fn(Character) -> Bool) {
+  var references = 0
+  add_marked(edit out, text, is_damaged, (printed, character, _) => {
+    add_glyph(edit printed, edit references, character.glyph)
+  })
 }
 
 // Returns the lines that the bill changes, each after its number.
@@ -61,41 +51,49 @@ fn add_changed_line(edit out: Text, text: [Character], line: ChangedLine) {
   proved require line.start <= line.end <= text.size
 
   out.add("{line.number}: ")
-  var format = Format.plain, references: Int = line.references_before
-  for character in text[line.start..line.end] {
-    change_format(edit out, edit format, character.format)
+  var references: Int = line.references_before
+  add_marked(edit out, text[line.start..line.end], no_damage, (printed, character, _) => {
     if character.glyph is not :letter('\n') {
-      add_glyph(edit out, edit references, character.glyph)
-    } else if format is not :plain {
-      out.add(`\n`)
+      add_glyph(edit printed, edit references, character.glyph)
+    } else if character.format is not :plain {
+      printed.add(`\n`)
     }
-  }
+  })
 
-  close_marks(edit out, format)
   out.add("\n")
 }
 
 // Returns the bill as `create` reads it, with each footnote in place. Damaged characters go between
 // `[!` and `!]`, which `create` refuses.
-pub fn source_text(bill: Bill, is_damaged: fn(Character) -> Bool) -> Text {
-  var out = ""
-  add_source(edit out, bill.body, bill.footnotes, is_damaged)
+pub fn source_text(bill: Bill, is_damaged: readonly fn(Character) -> Bool) -> Text {
+  var out = "", references = 0
+  add_marked(edit out, bill.body, is_damaged, (printed, character, index) => {
+    invariant references == count_references(bill.body[..index])
+
+    match character.glyph {
+      :letter(letter) => add_letter(edit printed, letter)
+      :reference => {
+        printed.add(Mark.footnote.opening)
+        add_text(edit printed, bill.footnotes[references], is_damaged)
+        printed.add(Mark.footnote.closing)
+        references += 1
+      }
+    }
+  })
+
   out
 }
 
-fn add_source(
+// Adds the marks around each passage, and has `add_character` add what's between them. That gets
+// `out`, a character and its index. The marks of damage go outside all others.
+inline fn add_marked(
   edit out: Text,
   text: [Character],
-  footnotes: [List<Character>],
-  is_damaged: fn(Character) -> Bool,
+  is_damaged: readonly fn(Character) -> Bool,
+  add_character: fn(edit Text, Character, Int),
 ) {
-  proved require count_references(text) == footnotes.size
-  proved require footnotes.all(footnote => count_references(footnote) == 0)
-
-  var format = Format.plain, in_damage = false, references = 0
+  var format = Format.plain, in_damage = false
   for index, character in text {
-    invariant references == count_references(text[..index])
-
     if is_damaged(character) != in_damage {
       change_format(edit out, edit format, :plain)
       out.add(if in_damage { Mark.damage.closing } else { Mark.damage.opening })
@@ -103,53 +101,62 @@ fn add_source(
     }
 
     change_format(edit out, edit format, character.format)
-    match character.glyph {
-      :letter(letter) => add_letter(edit out, letter)
-      :reference => {
-        out.add(Mark.footnote.opening)
-        add_source(edit out, footnotes[references], [], is_damaged)
-        out.add(Mark.footnote.closing)
-        references += 1
-      }
-    }
+    add_character(edit out, character, index)
   }
 
   close_marks(edit out, format)
   if in_damage { out.add(Mark.damage.closing) }
 }
 
-fn change_format(edit out: Text, edit current: Format, next: Format) {
+fn no_damage(_character: Character) -> Bool { false }
+
+inline fn change_format(edit out: Text, edit current: Format, next: Format) {
   if next == current { return }
   close_marks(edit out, current)
   open_marks(edit out, next)
   current = next
 }
 
-fn open_marks(edit out: Text, format: Format) {
+inline fn open_marks(edit out: Text, format: Format) {
   if format is :uncertain { out.add(Mark.uncertain.opening) }
   if has_underline(format) { out.add(Mark.underline.opening) }
   if has_strikeout(format) { out.add(Mark.strikeout.opening) }
 }
 
-fn close_marks(edit out: Text, format: Format) {
+inline fn close_marks(edit out: Text, format: Format) {
   if has_strikeout(format) { out.add(Mark.strikeout.closing) }
   if has_underline(format) { out.add(Mark.underline.closing) }
   if format is :uncertain { out.add(Mark.uncertain.closing) }
 }
 
-fn add_reference(edit out: Text, number: Int) {
-  out.add("{Mark.footnote.opening}{number}{marks.reference_closing}")
+inline fn add_glyph(edit out: Text, edit references: Int, glyph: Glyph) {
+  match glyph {
+    :letter(letter) => add_letter(edit out, letter)
+    :reference => {
+      references += 1
+      add_reference(edit out, references)
+    }
+  }
 }
 
-fn add_letter(edit out: Text, letter: Char) {
+inline fn add_reference(edit out: Text, number: Int) {
+  out.add(Mark.footnote.opening)
+  out.add_int(number)
+  out.add(marks.reference_closing)
+}
+
+inline fn add_letter(edit out: Text, letter: Char) {
   if marks.takes_backslash(letter) {
-    out.add("\\{letter}")
+    out.push('\\')
+    out.push_char(letter)
   } else if needs_code(letter) {
-    out.add("\\u\{{Int(letter).hex(4)}}")
+    add_code(edit out, letter)
   } else {
     out.push_char(letter)
   }
 }
+
+fn add_code(edit out: Text, letter: Char) { out.add("\\u\{{Int(letter).hex(4)}}") }
 
 // A bare U+FEFF could be taken for a byte-order mark, and dropped.
 fn needs_code(letter: Char) -> Bool {
