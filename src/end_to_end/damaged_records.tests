@@ -164,3 +164,40 @@ test "an edit that has to start again warns once, of the file that it edited" {
     },
   )
 }
+
+test "a bill that's edited and then damaged keeps its pieces, and all but one format" {
+  source = "\u{feff}The fee is [-ten-] dollars.[^Set in 1952.^]\r\nIt is due in May.\r\n"
+  with_files([("fee.txt", source)], () => {
+    expect run_command("create fee fee.txt") == CommandResult {}
+    edit_bill(`insert fee {+“twenty”+} --after ten`)
+    edit_bill("underline fee 1952 --footnote 1")
+    expect run_command("damage fee 2 worn") == CommandResult {}
+    expect run_command("clean fee worn") == refusal(`"worn": it already exists`)
+    expect run_command("strike worn ten")
+      == refusal("that passage's formatting is uncertain, so reset it with `plain` first")
+
+    listing = """
+      Pieces, in reading order
+        1: bytes 32..46, one-byte
+        2: bytes 160..176, two-byte
+        3: bytes 46..75, one-byte
+        4: bytes 75..87, one-byte
+      Footnotes, whose pieces come last
+        1: at byte 55, 1 piece
+      Formatting records
+        1: bytes 32..43, plain
+        2: damaged
+        3: bytes 46..82, plain
+        4: bytes 82..86, underlined
+        5: bytes 86..87, plain
+        6: bytes 160..176, underlined
+      """
+    expect run_command("inspect worn") == CommandResult { stdout: listing + "\n" }
+    expect run_command("show worn") == CommandResult {
+      exit_code: 3,
+      stdout: "The fee is [?ten?]\{+“twenty”+} dollars.[^1]\nIt is due in May.\n"
+        + "\n[Footnotes]\n[^1] Set in \{+1952+}.\n",
+      stderr: one_damaged + "oldbill: the formatting of 3 characters is uncertain\n",
+    }
+  })
+}
